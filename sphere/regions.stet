@@ -1,0 +1,103 @@
+// Growing, finding and outlining regions of cells.
+
+import ./grid { Grid }
+
+// Says which source reached a cell, by its position in the list of sources.
+pub data Reach { source: Int, distance: F64 }
+
+// The side that two neighbors share.
+pub data Edge { inside: Int, outside: Int }
+
+data Offer { cell: Int, reach: Reach }
+
+// Grows a connected region from each source cell, always adding the nearest cell next.
+// `distance(source, cell)` is none for a cell that the source can't spread to. If a cell is listed
+// twice as a source, the first gets it.
+pub fn spread(grid: Grid, sources: [Int], distance: fn(Int, Int) -> F64?) -> List<Reach?> {
+  var reached = List<Reach?>.filled(grid.size(), none), offers = Heap<Offer>()
+  var is_settled = List.filled(grid.size(), false)
+  for source, cell in sources {
+    propose(edit reached, edit offers, Offer { cell, reach: Reach { source, distance: 0.0 } })
+  }
+
+  while offers.pop(is_nearer) is some(offer) {
+    if replace(edit is_settled[offer.cell], true) { continue }
+    source = offer.reach.source
+    for cell in grid.neighbors(offer.cell) {
+      if not is_settled[cell] and distance(source, cell) is some(far) {
+        propose(edit reached, edit offers, Offer { cell, reach: Reach { source, distance: far } })
+      }
+    }
+  }
+
+  reached
+}
+
+fn propose(edit reached: [Reach?], edit offers: Heap<Offer>, offer: Offer) {
+  if reached[offer.cell] is some(best) and best.distance <= offer.reach.distance { return }
+  reached[offer.cell] = offer.reach
+  offers.push(offer, is_nearer)
+}
+
+fn is_nearer(a: Offer, b: Offer) -> Bool {
+  a.reach.distance < b.reach.distance or (a.reach.distance == b.reach.distance and a.cell < b.cell)
+}
+
+// Returns each connected group of cells that have the same label, apart from those that have none.
+pub fn groups<Label: Equal + Plain>(
+  grid: Grid,
+  label_of: fn(Int) -> Label?,
+) -> List<(Label, List<Int>)> {
+  var found = List<(Label, List<Int>)>(), is_seen = List.filled(grid.size(), false)
+  for first in 0..grid.size() {
+    label = label_of(first) else continue
+    if replace(edit is_seen[first], true) { continue }
+    var cells: List<Int> = [first], done = 0
+    while done < cells.size {
+      for neighbor in grid.neighbors(cells[done]) {
+        if not is_seen[neighbor] and label_of(neighbor) == label {
+          is_seen[neighbor] = true
+          cells.push(neighbor)
+        }
+      }
+
+      done += 1
+    }
+
+    found.push((label, cells))
+  }
+
+  found
+}
+
+// Returns the closed loops of edges around every region of cells that have the same label, apart
+// from those that have none. Each loop has its region on the left, as seen from space.
+pub fn outlines<Label: Equal + Plain>(grid: Grid, label_of: fn(Int) -> Label?) -> List<List<Edge>> {
+  var loops = List<List<Edge>>(), traced = Set<Edge>()
+  for inside in 0..grid.size() {
+    label = label_of(inside) else continue
+    for outside in grid.neighbors(inside) {
+      var edge = Edge { inside, outside }
+      if label_of(outside) == label or traced.has(edge) { continue }
+      var edges = List<Edge>()
+      while traced.add(edge) {
+        edges.push(edge)
+        ahead = edge.cell_ahead(grid)
+        if label_of(ahead) == label { edge.inside = ahead } else { edge.outside = ahead }
+      }
+
+      loops.push(edges)
+    }
+  }
+
+  loops
+}
+
+// Returns the cell that you'd run into by walking along the edge with its inside on your left.
+pub fn Edge.cell_ahead(self, grid: Grid) -> Int {
+  ring = grid.neighbors(@inside)
+  at = ring.find(u32(@outside)) else panic("an edge is between neighbors")
+  ring[(at + 1) % ring.size]
+}
+
+pub fn Edge.reversed(self) -> Edge { Edge { inside: @outside, outside: @inside } }
