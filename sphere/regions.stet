@@ -8,24 +8,32 @@ pub data Reach { source: Int, distance: F64 }
 // The side that two neighbors share.
 pub data Edge { inside: Int, outside: Int }
 
-data Offer { cell: Int, reach: Reach }
+data Waiting { cell: Int, distance: F64 }
 
 // Grows a connected region from each source cell, always adding the nearest cell next.
 // `distance(source, cell)` is none for a cell that the source can't spread to. If a cell is listed
 // twice as a source, the first gets it.
 pub fn spread(grid: Grid, sources: [Int], distance: fn(Int, Int) -> F64?) -> List<Reach?> {
-  var reached = List<Reach?>.filled(grid.size(), none), offers = Heap<Offer>()
-  var is_settled = List.filled(grid.size(), false)
+  claim result.size == grid.size() and has_sources_below(result, sources.size)
+
+  var reached = List<Reach?>.filled(grid.size(), none), frontier = Heap<Waiting>()
   for source, cell in sources {
-    propose(edit reached, edit offers, Offer { cell, reach: Reach { source, distance: 0.0 } })
+    invariant has_sources_below(reached, sources.size)
+
+    offer(edit reached, edit frontier, cell, Reach { source, distance: 0.0 })
   }
 
-  while offers.pop(is_nearer) is some(offer) {
-    if replace(edit is_settled[offer.cell], true) { continue }
-    source = offer.reach.source
-    for cell in grid.neighbors(offer.cell) {
+  var is_settled = List.filled(grid.size(), false)
+  while frontier.pop(is_nearer) is some(next) {
+    invariant has_sources_below(reached, sources.size)
+
+    if replace(edit is_settled[next.cell], true) { continue }
+    source = reached[next.cell]?.source else panic("a cell on the frontier has been reached")
+    for cell in grid.neighbors(next.cell) {
+      invariant has_sources_below(reached, sources.size)
+
       if not is_settled[cell] and distance(source, cell) is some(far) {
-        propose(edit reached, edit offers, Offer { cell, reach: Reach { source, distance: far } })
+        offer(edit reached, edit frontier, cell, Reach { source, distance: far })
       }
     }
   }
@@ -33,14 +41,21 @@ pub fn spread(grid: Grid, sources: [Int], distance: fn(Int, Int) -> F64?) -> Lis
   reached
 }
 
-fn propose(edit reached: [Reach?], edit offers: Heap<Offer>, offer: Offer) {
-  if reached[offer.cell] is some(best) and best.distance <= offer.reach.distance { return }
-  reached[offer.cell] = offer.reach
-  offers.push(offer, is_nearer)
+pub spec fn has_sources_below(reached: [Reach?], count: Int) -> Bool {
+  every reach in reached {
+    if reach is some(found) { 0 <= found.source < count }
+  }
 }
 
-fn is_nearer(a: Offer, b: Offer) -> Bool {
-  a.reach.distance < b.reach.distance or (a.reach.distance == b.reach.distance and a.cell < b.cell)
+// Gives a cell to a source, unless one that's as near already has it.
+fn offer(edit reached: [Reach?], edit frontier: Heap<Waiting>, cell: Int, reach: Reach) {
+  if reached[cell] is some(best) and best.distance <= reach.distance { return }
+  reached[cell] = reach
+  frontier.push(Waiting { cell, distance: reach.distance }, is_nearer)
+}
+
+fn is_nearer(a: Waiting, b: Waiting) -> Bool {
+  a.distance < b.distance or (a.distance == b.distance and a.cell < b.cell)
 }
 
 // Returns each connected group of cells that have the same label, apart from those that have none.
