@@ -1,0 +1,56 @@
+import random
+import ../sphere/place { point_at }
+
+expect classify(10.0, 10.0) == :colliding and classify(-10.0, 10.0) == :parting
+expect classify(3.4, 10.0) == :sliding and classify(3.5, 10.0) == :colliding
+expect classify(0.0, 0.0) == :sliding
+
+// Plate 0 is the northern half of the globe, and plate 1 stands still. The row of cells on the
+// equator wavers by just over 0.01, and all of it goes to plate 1 so that the border is straight.
+fn survey_hemispheres(grid: Grid, pole: Vector) -> List<Stretch> {
+  both = [plates.turning_about(pole, 40.0), plates.turning_about(pole, 0.0)]
+  survey(grid, both, grid.centers.map(center => Int(center.z < 0.02)))
+}
+
+test "a hemisphere that spins in place slides all the way around" {
+  grid = Grid.new(each(4, 9, 24))
+  [stretch] = survey_hemispheres(grid, point_at(90.0, 0.0)) else panic("expected one stretch")
+  expect stretch.meeting == Meeting { plates: (0, 1), motion: :sliding }
+  line = stretch.line(grid)
+  expect line.all(place => place.latitude.abs() < 12.0)
+  expect line[0].longitude.is_near(line[line.size - 1].longitude, 1e-9)
+}
+
+test "a hemisphere that tips over collides on one side and parts on the other" {
+  grid = Grid.new(16)
+  for stretch in survey_hemispheres(grid, point_at(0.0, 0.0)) {
+    for contact in stretch.contacts {
+      // Turning about the x axis takes the side where y is negative southward.
+      y = grid.centers[contact.edge.inside].y
+      expect contact.closing.is_near(-40.0 * y, 2.0)
+      if y < -0.1 { expect stretch.meeting.motion == :colliding }
+      if y > 0.1 { expect stretch.meeting.motion == :parting }
+    }
+  }
+}
+
+test "each edge between two plates is classified once" (seed: Int) {
+  grid = Grid.new(3)
+  var rng = random.new(seed), unseen = Set<Edge>()
+  all_plates = List.filled_by(1 + rng.below(30), _ => plates.random_plate(edit rng))
+  owners = List.filled_by(grid.size(), _ => rng.below(all_plates.size))
+  for inside, plate in owners {
+    for outside in grid.neighbors(inside) {
+      if plate < owners[outside] { unseen.add(Edge { inside, outside }) }
+    }
+  }
+
+  for stretch in survey(grid, all_plates, owners) {
+    for contact in stretch.contacts {
+      expect unseen.swap_remove(contact.edge)
+      expect stretch.meeting.plates == (owners[contact.edge.inside], owners[contact.edge.outside])
+    }
+  }
+
+  expect unseen.is_empty()
+}
