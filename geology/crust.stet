@@ -1,0 +1,78 @@
+// The crust that plates carry, and which of it sinks where they overlap.
+
+pub type CrustKind = ocean | continent
+
+// Times are in millions of years since the drift began, so the first crust formed before 0.
+pub data Crust { kind: CrustKind, formed: Int }
+
+// The crust that a plate has over one cell. `home` is where the plate's sheet keeps it. A patch,
+// which only covers a crack until the next step, has none.
+pub data Piece { cell: Int, plate: Int, home: Int?, crust: Crust }
+
+// `top` has the piece that's left on each cell, if any came there.
+pub data Settled { top: List<Piece?>, sunk: List<Piece> }
+
+// Ocean floor sinks under a continent, and under younger floor, since it gets denser as it cools.
+// Otherwise the plates' numbers decide, so that the same side wins all along a boundary.
+pub fn Piece.sinks_under(self, other: Piece) -> Bool {
+  claim if @crust.kind != other.crust.kind { result == (@crust.kind == :ocean) }
+
+  match (@crust.kind, other.crust.kind) {
+    (:ocean, :continent) => true
+    (:continent, :ocean) => false
+    (:ocean, :ocean) if @crust.formed != other.crust.formed => @crust.formed < other.crust.formed
+    else => @plate > other.plate
+  }
+}
+
+pub proof fn exactly_one_side_sinks(a: Piece, b: Piece) {
+  claim if a.plate != b.plate { a.sinks_under(b) != b.sinks_under(a) }
+}
+
+// Leaves one piece on each cell that any came to, and sinks the rest.
+pub fn settle(cell_count: Size, arrivals: [Piece]) -> Settled {
+  claim result.top.size == cell_count and are_from(result.top, arrivals)
+  claim every piece in arrivals { is_covered(piece, result.top) }
+
+  // A continent is only ever lost to another plate's continent.
+  claim every piece in result.sunk { piece.crust.kind == :ocean or has_rival(piece, arrivals) }
+
+  var top = List<Piece?>.filled(cell_count, none), sunk = List<Piece>()
+  for at, piece in arrivals {
+    invariant top.size == cell_count and are_from(top, arrivals)
+    invariant every earlier in arrivals[..at] { is_covered(earlier, top) }
+    invariant every lost in sunk { lost.crust.kind == :ocean or has_rival(lost, arrivals) }
+
+    held = top[piece.cell] else {
+      top[piece.cell] = piece
+      continue
+    }
+
+    if piece.plate == held.plate { panic("a plate brings one piece to a cell") }
+    (upper, lower) = if piece.sinks_under(held) { (held, piece) } else { (piece, held) }
+    top[piece.cell] = upper
+    sunk.push(lower)
+  }
+
+  Settled { top, sunk }
+}
+
+// Each piece on top is one that came to that cell.
+pub spec fn are_from(top: [Piece?], arrivals: [Piece]) -> Bool {
+  every cell, held in top {
+    if held is some(piece) { piece.cell == cell and arrivals.has(piece) }
+  }
+}
+
+// Something is on top of this piece's cell, and it isn't ocean over a continent.
+pub spec fn is_covered(piece: Piece, top: [Piece?]) -> Bool {
+  0 <= piece.cell < top.size
+    and top[piece.cell] is some(upper)
+    and (piece.crust.kind == :ocean or upper.crust.kind == :continent)
+}
+
+spec fn has_rival(piece: Piece, arrivals: [Piece]) -> Bool {
+  any other in arrivals {
+    other.cell == piece.cell and other.plate != piece.plate and other.crust.kind == :continent
+  }
+}

@@ -1,0 +1,23 @@
+fn piece_of(plate: Int, kind: CrustKind, formed: Int, cell: Int = 0) -> Piece {
+  Piece { cell, plate, home: cell, crust: Crust { kind, formed } }
+}
+
+test "even the newest floor sinks under the oldest continent" {
+  (floor, continent) = (piece_of(0, :ocean, 80), piece_of(1, :continent, -3000))
+  settled = settle(2, each([floor, continent], [continent, floor]))
+  expect settled.top == [some(continent), none] and settled.sunk == [floor]
+}
+
+expect piece_of(0, :ocean, -100).sinks_under(piece_of(1, :ocean, -10))
+expect piece_of(1, :continent, -10).sinks_under(piece_of(0, :continent, -100))
+
+test "the order in which plates arrive doesn't matter" (drawn: List<(CrustKind, u8, u8)>) {
+  arrivals = List.filled_by(drawn.size, plate => {
+    (kind, formed, cell) = drawn[plate]
+    piece_of(plate, kind, formed % 3, cell % 3)
+  })
+
+  settled = settle(3, arrivals)
+  expect settled.top == settle(3, arrivals.reversed()).top
+  expect arrivals.all(piece => settled.top.has(piece) != settled.sunk.has(piece))
+}
