@@ -1,0 +1,77 @@
+// Fills the cells that no plate covers. Some are rifts between plates, and others are only cracks,
+// where a turned sheet doesn't quite line up with the cells.
+
+import ../sphere/grid { Grid }
+import ../sphere/regions
+import ./crust { Piece }
+
+// Lays the pieces in `top` on the surface, and patches each gap between them from its nearest side.
+pub fn resurface(grid: Grid, edit surface: [Piece], top: [Piece?], plate_count: Int) {
+  proved require has_one_plate_each(surface, plate_count) and top.size == surface.size
+  proved require every cell, held in top {
+    if held is some(piece) { piece.cell == cell and 0 <= piece.plate < plate_count }
+  }
+
+  claim has_one_plate_each(surface, plate_count) and shows(surface, top)
+
+  var gaps = List<Int>()
+  for cell, held in top {
+    invariant has_one_plate_each(surface, plate_count) and shows(surface, top[..cell])
+    invariant every gap in gaps { 0 <= gap < top.size and top[gap] is none }
+
+    if held is some(piece) { surface[cell] = piece } else { gaps.push(cell) }
+  }
+
+  // A whole layer is chosen before any of it is filled, so that both sides advance equally.
+  var is_filled = top.map(held => held is not none)
+  loop {
+    invariant has_one_plate_each(surface, plate_count) and shows(surface, top)
+    invariant every gap in gaps { 0 <= gap < top.size and top[gap] is none }
+
+    donors = gaps.map(cell => donor_for(grid, surface, is_filled, cell))
+    if donors.all(donor => donor is none) { return }
+    for at, cell in gaps {
+      invariant has_one_plate_each(surface, plate_count) and shows(surface, top)
+
+      donor = donors[at] else continue
+      surface[cell] = Piece { ..surface[donor], cell, home: none }
+      is_filled[cell] = true
+    }
+
+    gaps.retain(cell => not is_filled[cell])
+  }
+}
+
+// Takes the oldest neighbor, so that the two sides of a narrow rift grow by turns.
+fn donor_for(grid: Grid, surface: [Piece], is_filled: [Bool], cell: Int) -> u32? {
+  filled = grid.neighbors(cell).filter(other => is_filled[other])
+  filled.min_by(other => surface[other].crust.formed)
+}
+
+// Returns the patched cells whose gap lies between plates, and not inside one.
+pub fn between_plates(grid: Grid, surface: [Piece]) -> List<Int> {
+  var found = List<Int>()
+  for (_, gap) in regions.groups(grid, cell => if surface[cell].home is none {
+    some(true)
+  } else {
+    none
+  }) {
+    plate = surface[gap[0]].plate
+    if gap.any(cell => grid.neighbors(cell).any(other => surface[other].plate != plate)) {
+      found.extend(gap)
+    }
+  }
+
+  found
+}
+
+// The surface has one piece for each cell, in order, and each is on a plate that exists.
+pub spec fn has_one_plate_each(surface: [Piece], plate_count: Int) -> Bool {
+  every cell, piece in surface { piece.cell == cell and 0 <= piece.plate < plate_count }
+}
+
+pub spec fn shows(surface: [Piece], top: [Piece?]) -> Bool {
+  top.size <= surface.size and every cell, held in top {
+    if held is some(piece) { identical(surface[cell], piece) }
+  }
+}
