@@ -1,0 +1,112 @@
+// The plates in motion.
+
+import random
+import ../sphere/grid { Grid }
+import ./boundaries
+import ./crust { Crust, Piece }
+import ./gaps
+import ./margins { Margins }
+import ./plates { Plate }
+import ./sheet { Sheet }
+
+// In millions of years. A step is as long at every resolution, so a finer grid tells the same
+// story.
+pub const step_length = 2
+
+pub type Drift {
+  pub readonly grid: Frozen<Grid>,
+  pub readonly plates: List<Plate>,
+  // In millions of years since the drift began.
+  pub readonly time: Int,
+  // What's on top of each cell.
+  pub readonly surface: List<Piece>,
+  pub readonly margins: Margins,
+  sheets: List<Sheet>,
+}
+  claim @sheets.size == @plates.size
+  claim @surface.size == @grid.size() and gaps.has_one_plate_each(@surface, @plates.size)
+
+// `owners` and `first_crust` say what each cell starts with.
+pub fn Drift.new(
+  take grid: Grid,
+  take all_plates: List<Plate>,
+  owners: [Int],
+  first_crust: [Crust],
+) -> Drift {
+  proved require owners.size == grid.size() and first_crust.size == grid.size()
+  proved require every plate in owners { 0 <= plate < all_plates.size }
+
+  surface = List.filled_by(grid.size(), cell => {
+    Piece { cell, plate: owners[cell], home: cell, crust: first_crust[cell] }
+  })
+
+  var sheets = List<Sheet>.filled(all_plates.size, Map())
+  store(edit sheets, surface, [])
+  stretches = boundaries.survey(grid, all_plates, owners)
+  first_margins = Margins.new(grid, owners, stretches)
+  Drift {
+    grid: Frozen.of(grid),
+    plates: all_plates,
+    time: 0,
+    surface,
+    margins: first_margins,
+    sheets,
+  }
+}
+
+// Turns every plate a little further.
+pub fn Drift.step(edit self) {
+  claim identical(@plates, old @plates) and identical(@grid, old @grid)
+
+  // Wherever a plate brings a continent, that cell is continent afterward, whatever else came
+  // there.
+  claim every piece in (old self).arrivals() {
+    piece.crust.kind == :ocean or @surface[piece.cell].crust.kind == :continent
+  }
+
+  settled = crust.settle(@grid.size(), @arrivals())
+  @time += step_length
+  gaps.resurface(@grid, edit @surface, settled.top, @plates.size)
+  @make_new_floor(settled.top)
+  @survey()
+  store(edit @sheets, @surface, settled.sunk)
+}
+
+// Returns the crust that each plate will bring to each cell in the next step.
+pub fn Drift.arrivals(self) -> List<Piece> {
+  turns = @plates.map(plate => plates.rotation(plate, @time + step_length))
+  sheet.lay_all(@grid, @sheets, turns)
+}
+
+// A gap only gets new floor if it's between plates that were moving apart. The rest stay patched.
+fn Drift.make_new_floor(edit self, top: [Piece?]) {
+  proved require gaps.shows(@surface, top)
+  claim gaps.shows(@surface, top)
+
+  between_plates = Set.of(gaps.between_plates(@grid, @surface))
+  for cell, held in top {
+    if held is not none or not between_plates.has(cell) { continue }
+    if @margins.at(cell) is some(margin) and margin.contact.closing < 0.0 {
+      turn = plates.rotation(@plates[@surface[cell].plate], @time)
+      @surface[cell].home = sheet.home_of(@grid, turn, cell)
+      @surface[cell].crust = Crust { kind: :ocean, formed: @time }
+    }
+  }
+}
+
+fn Drift.survey(edit self) {
+  owners = @surface.map(piece => piece.plate)
+  stretches = boundaries.survey(@grid, @plates, owners)
+  @margins = Margins.new(@grid, owners, stretches)
+}
+
+// Brings the sheets up to date. Crust that sank in one cell and is on top in the next is kept.
+fn store(edit sheets: [Sheet], surface: [Piece], sunk: [Piece]) {
+  for piece in sunk {
+    if piece.home is some(home) { _ = sheets[piece.plate].swap_remove(home) }
+  }
+
+  for piece in surface {
+    if piece.home is some(home) { sheets[piece.plate][home] = piece.crust }
+  }
+}

@@ -1,0 +1,42 @@
+import ../sphere/place { point_at }
+import ./worlds
+
+fn Drift.piece_at(self, latitude: F64, longitude: F64) -> Piece {
+  @surface[@grid.nearest(point_at(latitude, longitude))]
+}
+
+// In 20 steps, the northern plate turns by 18 degrees.
+test "a moving continent rides over the ocean" {
+  world = worlds.tipping(:continent, :ocean, 20)
+  expect world.piece_at(-12.0, -90.0).crust.kind == :continent
+  expect world.piece_at(-22.0, -90.0).crust.kind == :ocean
+}
+
+test "a moving ocean sinks under a continent, and takes none of it" {
+  world = worlds.tipping(:ocean, :continent, 20)
+  for cell, center in world.grid.centers {
+    piece = world.surface[cell]
+    if center.z < 0.02 { expect piece.plate == 1 and piece.crust.kind == :continent }
+  }
+}
+
+test "parting plates both gain new floor, which is youngest in the middle" {
+  world = worlds.tipping(:continent, :continent, 40)
+  (south, middle, north) =
+    (world.piece_at(6.0, 90.0), world.piece_at(20.0, 90.0), world.piece_at(33.0, 90.0))
+  expect [south, middle, north].all(piece => piece.crust.kind == :ocean and piece.crust.formed > 0)
+  expect south.plate == 1 and north.plate == 0
+  expect middle.crust.formed > max(south.crust.formed, north.crust.formed) + 30
+}
+
+test "a lone plate keeps all of its crust, however far it turns" {
+  var rng = random.new(each(1, 2))
+  grid = Grid.new(6)
+  first_crust = List.filled_by(grid.size(), cell => Crust { kind: :continent, formed: -cell })
+  var world =
+    Drift.new(grid, [plates.random_plate(edit rng)], List.filled(grid.size(), 0), first_crust)
+  before = world.sheets[0]
+  for _ in 0..100 { world.step() }
+  expect world.sheets[0] == before
+  expect world.surface.count(piece => piece.home != piece.cell) > grid.size() / 2
+}
