@@ -3,7 +3,11 @@
 pub type CrustKind = ocean | continent
 
 // Times are in millions of years since the drift began, so the first crust formed before 0.
-pub data Crust { kind: CrustKind, formed: Int }
+pub data Crust { kind: CrustKind, formed: Int, uplift: Uplift? = none }
+
+// How many meters collisions have added. `against` is the plate whose collision pushed hardest in
+// any one step, allowing for erosion since.
+pub data Uplift { height: F64, against: Int, hardest_push: F64 }
 
 // The crust that a plate has over one cell. `home` is where the plate's sheet keeps it. A patch,
 // which only covers a crack until the next step, has none.
@@ -60,7 +64,9 @@ pub fn settle(cell_count: Size, arrivals: [Piece]) -> Settled {
 // Each piece on top is one that came to that cell.
 pub spec fn are_from(top: [Piece?], arrivals: [Piece]) -> Bool {
   every cell, held in top {
-    if held is some(piece) { piece.cell == cell and arrivals.has(piece) }
+    if held is some(piece) {
+      piece.cell == cell and arrivals.any(came => identical(came, piece))
+    }
   }
 }
 

@@ -6,6 +6,7 @@ import ./boundaries
 import ./crust { Crust, Piece }
 import ./gaps
 import ./margins { Margins }
+import ./mountains
 import ./plates { Plate }
 import ./sheet { Sheet }
 
@@ -69,6 +70,7 @@ pub fn Drift.step(edit self) {
   gaps.resurface(@grid, edit @surface, settled.top, @plates.size)
   @make_new_floor(settled.top)
   @survey()
+  @raise_mountains()
   store(edit @sheets, @surface, settled.sunk)
 }
 
@@ -98,6 +100,20 @@ fn Drift.survey(edit self) {
   owners = @surface.map(piece => piece.plate)
   stretches = boundaries.survey(@grid, @plates, owners)
   @margins = Margins.new(@grid, owners, stretches)
+}
+
+fn Drift.raise_mountains(edit self) {
+  claim every cell, piece in @surface { piece.crust.kind == (old @surface)[cell].crust.kind }
+
+  for cell in 0..@surface.size {
+    push = if @margins.at(cell) is some(margin) {
+      mountains.push_at(@surface, margin, step_length)
+    } else {
+      none
+    }
+
+    @surface[cell].crust.uplift = mountains.after_step(@surface[cell].crust.uplift, push)
+  }
 }
 
 // Brings the sheets up to date. Crust that sank in one cell and is on top in the next is kept.
