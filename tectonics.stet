@@ -6,7 +6,32 @@ import random
 import ./geology/continents
 import ./geology/drift { Drift }
 import ./geology/plates
+import ./geology/crust
 import ./sphere/grid { Grid }
+import ./sphere/place
+import ./terrain/planet
+import ./terrain/relief { Texture }
+
+pub type Planet = planet.Planet
+pub type Cell = planet.Cell
+pub type CrustKind = crust.CrustKind
+pub type Plate = plates.Plate
+pub type Place = place.Place
+pub type InvalidPlace = place.InvalidPlace
+
+// Makes a planet by letting its plates drift for `steps` steps of two million years.
+pub fn generate(settings: Settings, edit rng: random.Rng, steps: Size = 40) -> Planet
+    fails InvalidSettings {
+  claim succeeds == settings.is_valid()
+  claim if succeeds { result.plates.size == settings.plate_count }
+  claim if succeeds {
+    result.cells.count(cell => cell.is_land()) == settings.land_count()
+  }
+
+  var simulation = Simulation.new(settings, edit rng)
+  for _ in 0..steps { simulation.step() }
+  simulation.planet()
+}
 
 pub data Settings {
   // The globe has 10 * resolution^2 + 2 cells, which are about 7,700 / resolution km apart.
@@ -49,7 +74,7 @@ pub spec fn Settings.is_valid(self) -> Bool {
 }
 
 // A planet in the making, for a caller who wants to watch each step.
-pub type Simulation { drift: Drift, pub readonly land_count: Size }
+pub type Simulation { drift: Drift, texture: Texture, pub readonly land_count: Size }
 
 pub fn Simulation.new(settings: Settings, edit rng: random.Rng) -> Simulation
     fails InvalidSettings {
@@ -64,7 +89,11 @@ pub fn Simulation.new(settings: Settings, edit rng: random.Rng) -> Simulation
   all_plates = List.filled_by(settings.plate_count, _ => plates.random_plate(edit rng))
   first_crust =
     continents.first_crust(cells, owners, all_plates.size, settings.land_share, edit rng)
-  Simulation { drift: Drift.new(cells, all_plates, owners, first_crust), land_count }
+  Simulation {
+    drift: Drift.new(cells, all_plates, owners, first_crust),
+    texture: Texture.new(edit rng),
+    land_count,
+  }
 }
 
 // Moves the plates on by two million years.
@@ -73,6 +102,13 @@ pub fn Simulation.step(edit self) {
   claim @cell_count() == (old self).cell_count() and @plate_count() == (old self).plate_count()
 
   @drift.step()
+}
+
+// Maps the planet as it is now. The simulation can go on afterward.
+pub fn Simulation.planet(self) -> Planet {
+  claim result.cells.count(cell => cell.is_land()) == @land_count
+
+  planet.map_of(@drift, @texture, @land_count)
 }
 
 pub fn Simulation.cell_count(self) -> Size { @drift.grid.size() }

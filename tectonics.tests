@@ -38,3 +38,59 @@ test "a finer grid has much the same plates" {
 
   expect agreed * 100 > coarse.cell_count() * 80
 }
+
+fn make(settings: Settings, seed: Int, steps: Size = 40) -> Planet {
+  var rng = random.new(seed)
+  generate(settings, edit rng, steps)
+}
+
+test "the same random numbers give the same planet, whether or not it's watched" {
+  var watched = start(earthlike, 5)
+  for step in 0..40 {
+    watched.step()
+    if step % 10 == 0 { _ = watched.planet() }
+  }
+
+  expect watched.planet().cells == make(earthlike, 5).cells
+  expect watched.planet().cells != make(earthlike, 6).cells
+}
+
+test "sampling a cell's center finds that cell and its height" {
+  world = make(earthlike, 1)
+  for cell in world.cells {
+    expect world.sample(cell.center.latitude, cell.center.longitude) == cell
+    expect world.height_at(cell.center.latitude, cell.center.longitude)
+      .is_near(F64(cell.height), 1e-6)
+  }
+}
+
+test "there's no seam at the poles or the date line" {
+  world = make(earthlike, 1)
+  for degrees in -90..=90 {
+    along = F64(degrees)
+    expect world.height_at(along, 179.999_999).is_near(world.height_at(along, -180.0), 0.01)
+    for pole in [-90.0, 90.0] {
+      expect world.cell_at(pole, 2.0 * along) == world.cell_at(pole, 0.0)
+    }
+  }
+
+  expect world.sample(91.0, 0.0) fails InvalidPlace { .. }
+}
+
+type Coarse = Int where 1 <= it <= 4
+type FewSteps = Int where 0 <= it <= 40
+
+// Small settings of every kind, from one plate to one for each cell, and from no land to no sea.
+data Small { resolution: Coarse, plates: u8, land: u8, seed: Int, steps: FewSteps }
+
+fn Small.settings(self) -> Settings {
+  plate_count = 1 + Int(@plates) % grid.cell_count(@resolution)
+  Settings { resolution: @resolution, plate_count, land_share: F64(@land) / 255.0 }
+}
+
+test "any planet has the land that was asked for, and likely heights and ages" (small: Small) {
+  world = make(small.settings(), small.seed, small.steps)
+  land = world.cells.count(cell => cell.is_land())
+  expect (255 * land - Int(small.land) * world.cells.size).abs() <= 127
+  expect world.cells.all(cell => 0 < cell.height.abs() < 25_000 and 0 <= cell.age < 4000)
+}

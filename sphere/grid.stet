@@ -47,6 +47,24 @@ pub fn Grid.nearest(self, point: Vector) -> Int {
   @walk_toward(point, @landmarks[@tile_over(point)])
 }
 
+// Returns the three cells whose centers surround the point, with weights that add up to 1.
+pub fn Grid.triangle_around(self, point: Vector) -> [(Int, F64); 3] {
+  cell = @nearest(point)
+  ring = @neighbors(cell)
+  fan = List.filled_by(ring.size, at => @weigh(point, cell, ring[at], ring[(at + 1) % ring.size]))
+
+  // No weight is negative in the right triangle, but rounding could leave a point just outside all.
+  fan.max_by(corners => min(corners[1].1, corners[2].1)) else panic("every cell has neighbors")
+}
+
+fn Grid.weigh(self, point: Vector, a: Int, b: Int, c: Int) -> [(Int, F64); 3] {
+  for_a = @centers[b].cross(@centers[c]).dot(point)
+  for_b = @centers[c].cross(@centers[a]).dot(point)
+  for_c = @centers[a].cross(@centers[b]).dot(point)
+  total = for_a + for_b + for_c
+  [(a, for_a / total), (b, for_b / total), (c, for_c / total)]
+}
+
 // The triangles are a Delaunay triangulation, so a cell with no nearer neighbor is the nearest of
 // all.
 fn Grid.walk_toward(self, point: Vector, start: Int) -> Int {

@@ -40,3 +40,18 @@ test "the nearest cell is the one that a search of them all finds" {
 
   for cell, center in grid.centers { expect grid.nearest(center) == cell }
 }
+
+test "the triangle around a point blends back to that point" {
+  grid = Grid.new(each(1, 2, 9))
+  var rng = random.new(2)
+  for _ in 0..300 {
+    point = random_point(edit rng)
+    var blend = vec3(0.0, 0.0, 0.0)
+    for (cell, weight) in grid.triangle_around(point) {
+      expect 0.0 <= weight <= 1.0
+      blend += grid.centers[cell] * weight
+    }
+
+    expect km_between(on_globe(blend), point) < 1e-6
+  }
+}

@@ -1,0 +1,72 @@
+// The finished map.
+
+import ../geology/crust { CrustKind }
+import ../geology/drift { Drift }
+import ../geology/plates { Plate }
+import ../sphere/grid { Grid }
+import ../sphere/place { InvalidPlace, Place, place_of, point_at }
+import ./relief { Texture }
+import ./sea
+
+pub data Cell {
+  center: Place,
+  // A position in the planet's `plates`.
+  plate: Int,
+  // It needn't match `is_land`: a shelf is continent under the sea, and an island arc is dry floor.
+  crust: CrustKind,
+  // In millions of years.
+  age: Int,
+  // In meters above the sea. It's never 0.
+  height: Int,
+}
+
+pub fn Cell.is_land(self) -> Bool { @height > 0 }
+
+pub type Planet {
+  pub readonly cells: List<Cell>,
+  pub readonly plates: List<Plate>,
+  grid: Frozen<Grid>,
+}
+  claim every cell in @cells { 0 <= cell.plate < @plates.size }
+
+pub fn map_of(world: Drift, texture: Texture, land_count: Size) -> Planet {
+  claim result.cells.count(cell => cell.is_land()) == land_count
+  claim result.plates.size == world.plates.size
+
+  heights = sea.flood(relief.heights(world, texture), land_count)
+  cells = List.filled_by(heights.size, cell => {
+    piece = world.surface[cell]
+    Cell {
+      center: place_of(world.grid.centers[cell]),
+      plate: piece.plate,
+      crust: piece.crust.kind,
+      age: world.time - piece.crust.formed,
+      height: heights[cell],
+    }
+  })
+
+  Planet { cells, plates: world.plates, grid: world.grid }
+}
+
+// Returns the cell at a latitude and longitude, which are in degrees.
+pub fn Planet.sample(self, latitude: F64, longitude: F64) -> Cell fails InvalidPlace {
+  @cells[@cell_at(latitude, longitude)]
+}
+
+// Like `sample`, but returns the cell's position in `cells`.
+pub fn Planet.cell_at(self, latitude: F64, longitude: F64) -> Int fails InvalidPlace {
+  @grid.nearest(point_at(latitude, longitude))
+}
+
+// Returns a height in meters that slopes evenly between the centers of the cells.
+pub fn Planet.height_at(self, latitude: F64, longitude: F64) -> F64 fails InvalidPlace {
+  corners = @grid.triangle_around(point_at(latitude, longitude))
+  corners.sum(((cell, weight)) => F64(@cells[cell].height) * weight)
+}
+
+// Returns the five or six cells around this one, counterclockwise.
+pub fn Planet.neighbors(self, cell: Int) -> List<Int> {
+  require 0 <= cell < @cells.size
+
+  @grid.neighbors(cell).map(other => Int(other))
+}

@@ -1,0 +1,21 @@
+import ../geology/worlds
+import ../sphere/place { point_at }
+
+// Returns the heights at these latitudes, along one meridian.
+fn profile(world: Drift, longitude: F64, latitudes: [F64]) -> List<Int> {
+  var rng = random.new(1)
+  all = heights(world, Texture.new(edit rng))
+  latitudes.map(latitude => all[world.grid.nearest(point_at(latitude, longitude))])
+}
+
+test "an ocean runs into a continent through a trench and then a range" {
+  world = worlds.tipping(:ocean, :continent, 20)
+  [abyss, trench, range, plain] = profile(world, -90.0, [30.0, 4.0, 0.0, -30.0]) else panic("four")
+  expect trench < abyss - 1000 and abyss < plain - 3000 and plain < range
+}
+
+test "the floor gets deeper away from a ridge" {
+  world = worlds.tipping(:ocean, :ocean, 40)
+  [old_floor, flank, ridge] = profile(world, 90.0, [-20.0, 8.0, 20.0]) else panic("three")
+  expect old_floor < flank < ridge
+}
