@@ -1,0 +1,40 @@
+// A program that uses the package.
+
+import cli
+import io
+import random
+import tectonics { Settings }
+import ./maps
+
+// Makes a planet, and saves maps of it in the current folder.
+data Options {
+  seed: Int = 1,         // which planet to make
+  resolution: Int = 96,  // how fine the cells are
+  plates: Int = 12,      // how many plates there are
+  land: F64 = 0.3,       // the share of land, from 0 to 1
+  steps: Size = 40,      // how long the plates drift, in steps of two million years
+  rows: Rows = 600,      // the height of each map in pixels
+}
+
+// A BMP file has to be under 4 GB.
+type Rows = Int where 1 <= it <= 23_000
+
+Options is cli.Cli
+
+fn main() -> u8 {
+  options = cli.read<Options>("demo") catch e { return cli.report(e) }
+  settings = Settings {
+    resolution: options.resolution,
+    plate_count: options.plates,
+    land_share: options.land,
+  }
+
+  var rng = random.new(options.seed)
+  planet = tectonics.generate(settings, edit rng, options.steps)
+
+  land = planet.cells.count(cell => cell.is_land())
+  Console.print("{land.with_commas()} of {planet.cells.size.with_commas()} cells are land")
+  io.save("relief.bmp", maps.relief(planet, options.rows).bmp())
+  io.save("ages.bmp", maps.ages(planet, options.rows).bmp())
+  0
+}

@@ -1,0 +1,59 @@
+// Draws maps of a planet.
+
+import tectonics { Planet }
+import ./picture { Color, Picture, color }
+
+const sea_colors: List<(F64, u32)> = [
+  (-9000.0, 0x06122e),
+  (-5500.0, 0x14396b),
+  (-3000.0, 0x2a67a0),
+  (-400.0, 0x4f97c4),
+  (0.0, 0x8fcbdc),
+]
+
+const land_colors: List<(F64, u32)> = [
+  (0.0, 0x4a8a4c),
+  (600.0, 0x86a95c),
+  (1400.0, 0xc9b97a),
+  (3000.0, 0x96704c),
+  (4800.0, 0x8d8078),
+  (6500.0, 0xffffff),
+]
+
+const age_colors: List<(F64, u32)> = [
+  (0.0, 0xd7301f),
+  (25.0, 0xfdd049),
+  (60.0, 0x58b368),
+  (110.0, 0x2b8cbe),
+  (200.0, 0x3f2d7a),
+]
+
+// Heights, lit from the northwest.
+pub fn relief(planet: Planet, rows: Size) -> Picture {
+  picture.paint(rows, place => {
+    height = planet.height_at(place.latitude, place.longitude)
+    slope = height - planet.height_at(min(place.latitude + 0.3, 90.0), place.longitude - 0.3)
+    (colors, contrast) = if height > 0.0 { (land_colors, 0.45) } else { (sea_colors, 0.15) }
+    light = color(if slope > 0.0 { 0xffffff } else { 0 })
+    ramp(colors, height).mix(light, contrast * (slope.abs() / 1200.0).tanh())
+  })
+}
+
+// The age of the ocean floor, from red for the newest to purple. Continents are gray.
+pub fn ages(planet: Planet, rows: Size) -> Picture {
+  picture.paint(rows, place => {
+    cell = planet.sample(place.latitude, place.longitude)
+    if cell.crust == :ocean { ramp(age_colors, F64(cell.age)) } else { color(0x999999) }
+  })
+}
+
+fn ramp(stops: [(F64, u32)], value: F64) -> Color {
+  for at in 1..stops.size {
+    ((low, below), (high, above)) = (stops[at - 1], stops[at])
+    if value < high {
+      return color(below).mix(color(above), max(value - low, 0.0) / (high - low))
+    }
+  }
+
+  color(stops[stops.size - 1].1)
+}
