@@ -2,7 +2,7 @@
 
 ## Open questions
 - SPEC.md asks for "a share of land" and then "the requested number of land cells". That number is taken to be the share times the number of cells, rounded to the nearest, with a half rounded up.
-- SPEC.md doesn't say what happens where like meets like. Of two ocean floors, the older sinks. Of two continents, neither makes a trench: both crumple, and the plate with the lower number keeps the cell.
+- SPEC.md doesn't say what happens where like meets like. The plate with the lower number keeps the cell. Of two ocean floors, the other sinks in a trench. Two continents make no trench, and both crumple.
 
 ## Rules that must always hold
 1. After every step, each cell belongs to exactly one plate.

@@ -16,15 +16,15 @@ pub data Piece { cell: Int, plate: Int, home: Int?, crust: Crust }
 // `top` has the piece that's left on each cell, if any came there.
 pub data Settled { top: List<Piece?>, sunk: List<Piece> }
 
-// Ocean floor sinks under a continent, and under younger floor, since it gets denser as it cools.
-// Otherwise the plates' numbers decide, so that the same side wins all along a boundary.
+// Where like meets like, the plates' numbers decide, so that the same side wins all along a
+// boundary. Sinking the older floor instead lets each side win in patches, which shreds both
+// plates.
 pub fn Piece.sinks_under(self, other: Piece) -> Bool {
   claim if @crust.kind != other.crust.kind { result == (@crust.kind == :ocean) }
 
   match (@crust.kind, other.crust.kind) {
     (:ocean, :continent) => true
     (:continent, :ocean) => false
-    (:ocean, :ocean) if @crust.formed != other.crust.formed => @crust.formed < other.crust.formed
     else => @plate > other.plate
   }
 }

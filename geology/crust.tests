@@ -8,7 +8,7 @@ test "even the newest floor sinks under the oldest continent" {
   expect settled.top == [some(continent), none] and settled.sunk == [floor]
 }
 
-expect piece_of(0, :ocean, -100).sinks_under(piece_of(1, :ocean, -10))
+expect piece_of(1, :ocean, -10).sinks_under(piece_of(0, :ocean, -100))
 expect piece_of(1, :continent, -10).sinks_under(piece_of(0, :continent, -100))
 
 test "the order in which plates arrive doesn't matter" (drawn: List<(CrustKind, u8, u8)>) {
