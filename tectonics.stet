@@ -5,6 +5,9 @@ pub module
 import random
 import ./geology/continents
 import ./geology/drift { Drift }
+import ./geology/boundaries
+import ./geology/history
+import ./terrain/features
 import ./geology/plates
 import ./geology/crust
 import ./sphere/grid { Grid }
@@ -16,6 +19,10 @@ pub type Planet = planet.Planet
 pub type Cell = planet.Cell
 pub type CrustKind = crust.CrustKind
 pub type Plate = plates.Plate
+pub type Boundary = history.Boundary
+pub type Motion = boundaries.Motion
+pub type Feature = features.Feature
+pub type FeatureKind = features.FeatureKind
 pub type Place = place.Place
 pub type InvalidPlace = place.InvalidPlace
 

@@ -94,3 +94,51 @@ test "any planet has the land that was asked for, and likely heights and ages" (
   expect (255 * land - Int(small.land) * world.cells.size).abs() <= 127
   expect world.cells.all(cell => 0 < cell.height.abs() < 25_000 and 0 <= cell.age < 4000)
 }
+
+test "each range and trench names a collision of its own plate" (small: Small) {
+  world = make(small.settings(), small.seed, small.steps)
+  for number, feature in world.features {
+    cause = world.boundaries[feature.boundary]
+    expect cause.motion == :colliding and not cause.lines.is_empty()
+    for member in feature.cells {
+      cell = world.cells[member]
+      expect cell.feature == number and [cause.plates.0, cause.plates.1].has(cell.plate)
+      if feature.kind == :trench { expect cell.crust == :ocean and cause.is_active() }
+    }
+  }
+
+  in_features = world.features.sum(feature => feature.cells.size)
+  expect world.cells.count(cell => cell.feature is not none) == in_features
+}
+
+test "the active boundaries are between just the plates that touch" (small: Small) {
+  world = make(small.settings(), small.seed, small.steps)
+  var touching = Map<(Int, Int), Int>(), drawn = Map<(Int, Int), Int>()
+  for number, cell in world.cells {
+    for neighbor in world.neighbors(number) {
+      other = world.cells[neighbor].plate
+      if cell.plate < other { touching.increment((cell.plate, other)) }
+    }
+  }
+
+  for boundary in world.boundaries.filter(each_one => each_one.is_active()) {
+    drawn.get_or_insert(boundary.plates, 0) += boundary.lines.sum(line => line.size - 1)
+  }
+
+  expect drawn == touching
+}
+
+test "every high mountain has a cause, and some outlast theirs" {
+  var outlasting = 0
+  for seed in 1..=3 {
+    world = make(Settings { ..earthlike, resolution: 20, plate_count: 25 }, seed)
+    peaks = world.cells.filter(cell => cell.height > 4000)
+    expect not peaks.is_empty()
+    for peak in peaks { expect world.features[try peak.feature].kind == :range }
+    outlasting += world.features.count(
+      feature => not world.boundaries[feature.boundary].is_active()
+    )
+  }
+
+  expect outlasting > 0
+}

@@ -5,6 +5,7 @@ import ../sphere/grid { Grid }
 import ./boundaries
 import ./crust { Crust, Piece }
 import ./gaps
+import ./history { History }
 import ./margins { Margins }
 import ./mountains
 import ./plates { Plate }
@@ -22,6 +23,7 @@ pub type Drift {
   // What's on top of each cell.
   pub readonly surface: List<Piece>,
   pub readonly margins: Margins,
+  pub readonly history: History,
   sheets: List<Sheet>,
 }
   claim @sheets.size == @plates.size
@@ -44,6 +46,8 @@ pub fn Drift.new(
   var sheets = List<Sheet>.filled(all_plates.size, Map())
   store(edit sheets, surface, [])
   stretches = boundaries.survey(grid, all_plates, owners)
+  var first_history = History.new()
+  first_history.record(0, stretches)
   first_margins = Margins.new(grid, owners, stretches)
   Drift {
     grid: Frozen.of(grid),
@@ -51,6 +55,7 @@ pub fn Drift.new(
     time: 0,
     surface,
     margins: first_margins,
+    history: first_history,
     sheets,
   }
 }
@@ -99,6 +104,7 @@ fn Drift.make_new_floor(edit self, top: [Piece?]) {
 fn Drift.survey(edit self) {
   owners = @surface.map(piece => piece.plate)
   stretches = boundaries.survey(@grid, @plates, owners)
+  @history.record(@time, stretches)
   @margins = Margins.new(@grid, owners, stretches)
 }
 

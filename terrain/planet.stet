@@ -2,9 +2,11 @@
 
 import ../geology/crust { CrustKind }
 import ../geology/drift { Drift }
+import ../geology/history { Boundary }
 import ../geology/plates { Plate }
 import ../sphere/grid { Grid }
 import ../sphere/place { InvalidPlace, Place, place_of, point_at }
+import ./features { Feature }
 import ./relief { Texture }
 import ./sea
 
@@ -18,6 +20,8 @@ pub data Cell {
   age: Int,
   // In meters above the sea. It's never 0.
   height: Int,
+  // The range or trench that it's part of, as a position in the planet's `features`.
+  feature: Int?,
 }
 
 pub fn Cell.is_land(self) -> Bool { @height > 0 }
@@ -25,6 +29,9 @@ pub fn Cell.is_land(self) -> Bool { @height > 0 }
 pub type Planet {
   pub readonly cells: List<Cell>,
   pub readonly plates: List<Plate>,
+  // It includes those that are no longer active.
+  pub readonly boundaries: List<Boundary>,
+  pub readonly features: List<Feature>,
   grid: Frozen<Grid>,
 }
   claim every cell in @cells { 0 <= cell.plate < @plates.size }
@@ -34,6 +41,12 @@ pub fn map_of(world: Drift, texture: Texture, land_count: Size) -> Planet {
   claim result.plates.size == world.plates.size
 
   heights = sea.flood(relief.heights(world, texture), land_count)
+  all_features = features.find_all(world)
+  var feature_of = List<Int?>.filled(heights.size, none)
+  for number, feature in all_features {
+    for cell in feature.cells { feature_of[cell] = number }
+  }
+
   cells = List.filled_by(heights.size, cell => {
     piece = world.surface[cell]
     Cell {
@@ -42,10 +55,17 @@ pub fn map_of(world: Drift, texture: Texture, land_count: Size) -> Planet {
       crust: piece.crust.kind,
       age: world.time - piece.crust.formed,
       height: heights[cell],
+      feature: feature_of[cell],
     }
   })
 
-  Planet { cells, plates: world.plates, grid: world.grid }
+  Planet {
+    cells,
+    plates: world.plates,
+    boundaries: world.history.boundaries(world.grid, world.time),
+    features: all_features,
+    grid: world.grid,
+  }
 }
 
 // Returns the cell at a latitude and longitude, which are in degrees.

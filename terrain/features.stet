@@ -1,0 +1,41 @@
+// Picks out the ranges and trenches, and the boundary that caused each.
+
+import ../geology/boundaries { meeting_of }
+import ../geology/drift { Drift }
+import ../sphere/regions
+import ./relief
+
+// A range may be under the sea, as most of an island arc is.
+pub type FeatureKind = range | trench
+
+// A connected group of cells that one boundary raised or pulled down. `boundary` and `cells` are
+// positions in the planet's lists.
+pub data Feature { kind: FeatureKind, boundary: Int, cells: List<Int> }
+
+// In meters. Anything less is only foothills or a dip.
+const least_relief = 1000.0
+
+pub fn find_all(world: Drift) -> List<Feature> {
+  causes = List.filled_by(world.grid.size(), cell => cause_at(world, cell))
+  found = regions.groups(world.grid, cell => causes[cell])
+  found.map((((kind, boundary), cells)) => Feature { kind, boundary, cells })
+}
+
+// An old range can be dragged into a trench, and then the cell counts as whichever is greater.
+fn cause_at(world: Drift, cell: Int) -> (FeatureKind, Int)? {
+  piece = world.surface[cell]
+  trench = relief.trench_at(world, cell)
+  net_rise = (piece.crust.uplift?.height else 0.0) - (trench?.depth else 0.0)
+  if piece.crust.uplift is some(uplift) and net_rise >= least_relief {
+    (:range, collision_of(world, piece.plate, uplift.against))
+  } else if trench is some(sinking) and net_rise <= -least_relief {
+    (:trench, collision_of(world, piece.plate, sinking.under))
+  } else {
+    none
+  }
+}
+
+fn collision_of(world: Drift, plate: Int, other: Int) -> Int {
+  world.history.number_of(meeting_of(plate, other, :colliding))
+    else panic("every collision is recorded")
+}
