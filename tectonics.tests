@@ -142,3 +142,18 @@ test "every high mountain has a cause, and some outlast theirs" {
 
   expect outlasting > 0
 }
+
+test "coastlines are at sea level, and cross every step from land to sea" (small: Small) {
+  world = make(small.settings(), small.seed, small.steps)
+  var shores = 0
+  for number, cell in world.cells {
+    if cell.is_land() {
+      shores += world.neighbors(number).count(other => not world.cells[other].is_land())
+    }
+  }
+
+  expect world.coastlines.sum(line => line.size - 1) == shores
+  for line in world.coastlines {
+    expect line.all(shore => world.height_at(shore.latitude, shore.longitude).abs() < 1e-6)
+  }
+}

@@ -6,6 +6,7 @@ import ../geology/history { Boundary }
 import ../geology/plates { Plate }
 import ../sphere/grid { Grid }
 import ../sphere/place { InvalidPlace, Place, place_of, point_at }
+import ./coasts
 import ./features { Feature }
 import ./relief { Texture }
 import ./sea
@@ -32,6 +33,8 @@ pub type Planet {
   // It includes those that are no longer active.
   pub readonly boundaries: List<Boundary>,
   pub readonly features: List<Feature>,
+  // They're where `height_at` is 0. Each ends at its first point, and has the land on its left.
+  pub readonly coastlines: List<List<Place>>,
   grid: Frozen<Grid>,
 }
   claim every cell in @cells { 0 <= cell.plate < @plates.size }
@@ -64,6 +67,7 @@ pub fn map_of(world: Drift, texture: Texture, land_count: Size) -> Planet {
     plates: world.plates,
     boundaries: world.history.boundaries(world.grid, world.time),
     features: all_features,
+    coastlines: coasts.trace_all(world.grid, heights),
     grid: world.grid,
   }
 }
