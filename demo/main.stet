@@ -3,7 +3,7 @@
 import cli
 import io
 import random
-import tectonics { Settings }
+import tectonics { Cell, Planet, Settings }
 import ./maps
 
 // Makes a planet, and saves maps of it in the current folder.
@@ -34,7 +34,24 @@ fn main() -> u8 {
 
   land = planet.cells.count(cell => cell.is_land())
   Console.print("{land.with_commas()} of {planet.cells.size.with_commas()} cells are land")
+  if planet.cells.max_by(cell => cell.height) is some(peak) {
+    Console.print("Highest: {describe(planet, peak)}")
+  }
+
+  if planet.cells.min_by(cell => cell.height) is some(deep) {
+    Console.print("Deepest: {describe(planet, deep)}")
+  }
+
   io.save("relief.bmp", maps.relief(planet, options.rows).bmp())
   io.save("ages.bmp", maps.ages(planet, options.rows).bmp())
+  io.save("plates.bmp", maps.plates(planet, options.rows).bmp())
   0
+}
+
+fn describe(planet: Planet, cell: Cell) -> Text {
+  spot = "{cell.height.with_commas()} m at {cell.center.latitude.to_fixed(1)}, {cell.center.longitude.to_fixed(1)}"
+  number = cell.feature else return spot
+  feature = planet.features[number]
+  (plate, other) = planet.boundaries[feature.boundary].plates
+  "{spot}, in a {feature.kind.name} where plates {plate} and {other} collided"
 }

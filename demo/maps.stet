@@ -1,6 +1,7 @@
 // Draws maps of a planet.
 
-import tectonics { Planet }
+import arrays
+import tectonics { Motion, Planet }
 import ./picture { Color, Picture, color }
 
 const sea_colors: List<(F64, u32)> = [
@@ -45,6 +46,39 @@ pub fn ages(planet: Planet, rows: Size) -> Picture {
     cell = planet.sample(place.latitude, place.longitude)
     if cell.crust == :ocean { ramp(age_colors, F64(cell.age)) } else { color(0x999999) }
   })
+}
+
+// Plates in pale colors, with their ranges in brown and trenches in navy, under the coastlines and
+// the active boundaries.
+pub fn plates(planet: Planet, rows: Size) -> Picture {
+  var map = picture.paint(rows, place => {
+    cell = planet.sample(place.latitude, place.longitude)
+    tint = plate_color(cell.plate)
+    feature = cell.feature else return tint
+    tint.mix(color(if planet.features[feature].kind == :range { 0x6b3e12 } else { 0x0a1a50 }), 0.5)
+  })
+
+  for line in planet.coastlines { map.draw_line(line, color(0x555555)) }
+  for boundary in planet.boundaries {
+    if not boundary.is_active() { continue }
+    for line in boundary.lines { map.draw_line(line, color(ink_for(boundary.motion))) }
+  }
+
+  map
+}
+
+table ink_for(motion: Motion) -> u32 {
+  :colliding => 0xe00000
+  :parting   => 0x0040ff
+  :sliding   => 0x008a00
+}
+
+// Steps of the golden angle keep the hues far apart, however many plates there are.
+fn plate_color(plate: Int) -> Color {
+  hue = 137.5 * F64(plate)
+  [red, green, blue] =
+    arrays.map([0.0, 120.0, 240.0], turn => 218.0 + 32.0 * (hue + turn).to_radians().cos())
+  Color { red, green, blue }
 }
 
 fn ramp(stops: [(F64, u32)], value: F64) -> Color {

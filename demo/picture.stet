@@ -30,6 +30,23 @@ pub fn paint<E>(height: Size, color_at: fn(Place) -> Color fails E) -> Picture f
   Picture { width, height, pixels }
 }
 
+// Joins each place to the next by the shorter way around the globe.
+pub fn Picture.draw_line(edit self, line: [Place], ink: Color) {
+  pixels_per_degree = F64(@height) / 180.0
+  for at in 1..line.size {
+    start = line[at - 1]
+    north = line[at].latitude - start.latitude
+    east = (line[at].longitude - start.longitude + 180.0).floor_mod(360.0) - 180.0
+    dots = 1 + (north.hypot(east) * pixels_per_degree).to_int_clamped(0, @width)
+    for dot in 0..=dots {
+      along = F64(dot) / F64(dots)
+      y = (start.latitude + north * along + 90.0) * pixels_per_degree
+      x = (start.longitude + east * along + 180.0).floor_mod(360.0) * pixels_per_degree
+      @pixels[y.to_int_clamped(0, @height - 1) * @width + x.to_int_clamped(0, @width - 1)] = ink
+    }
+  }
+}
+
 // Returns a BMP file with 32 bits for each pixel.
 pub fn Picture.bmp(self) -> List<u8> {
   header_size = 54

@@ -1,0 +1,9 @@
+test "a line over the date line goes off one side and comes back on the other" {
+  var map = paint(18, _ => color(0))
+  map.draw_line(
+    [Place { latitude: -85.0, longitude: 165.0 }, Place { latitude: -85.0, longitude: -175.0 }],
+    color(1),
+  )
+  inked = List.filled_by(map.pixels.size, at => at).filter(at => map.pixels[at] == color(1))
+  expect inked == [0, 34, 35]
+}
