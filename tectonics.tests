@@ -157,3 +157,9 @@ test "coastlines are at sea level, and cross every step from land to sea" (small
     expect line.all(shore => world.height_at(shore.latitude, shore.longitude).abs() < 1e-6)
   }
 }
+
+test "most land is lowland, even where there's too little continent for it" {
+  world = make(Settings { ..earthlike, land_share: each(0.3, 0.8, 1.0) }, 3, each(40, 150))
+  land = world.cells.filter(cell => cell.is_land())
+  expect land.count(cell => cell.height < 1500) > land.size / 2
+}

@@ -43,7 +43,10 @@ pub fn map_of(world: Drift, texture: Texture, land_count: Size) -> Planet {
   claim result.cells.count(cell => cell.is_land()) == land_count
   claim result.plates.size == world.plates.size
 
-  heights = sea.flood(relief.heights(world, texture), land_count)
+  var ground = relief.heights(world, texture)
+  relief.flatten_dry_floor(edit ground, land_count)
+  heights = sea.flood(ground, land_count)
+
   all_features = features.find_all(world)
   var feature_of = List<Int?>.filled(heights.size, none)
   for number, feature in all_features {

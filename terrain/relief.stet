@@ -18,6 +18,8 @@ pub fn Texture.new(edit rng: random.Rng) -> Texture {
 // The floor is pulled down by `depth` as it sinks under the plate `under`.
 pub data Trench { depth: F64, under: Int }
 
+const shelf_height = -500
+
 pub fn heights(world: Drift, texture: Texture) -> List<Int> {
   turns_back = world.plates.map(plate => plates.rotation(plate, -world.time))
   edge_km = km_from_continent_edge(world)
@@ -45,8 +47,22 @@ pub fn heights(world: Drift, texture: Texture) -> List<Int> {
   })
 }
 
+// If there's less continent than the land that was asked for, the sea has to fall below the
+// shelves, which would leave every continent as a plateau some km high. So the floor that will be
+// dry is flattened into lowlands. No cell ends up above one that was higher.
+pub fn flatten_dry_floor(edit all_heights: [Int], land_count: Size) {
+  shore = all_heights.sorted().get(all_heights.size - land_count) else return
+  if shore >= shelf_height { return }
+  for edit height in all_heights {
+    below_shelf = shelf_height - height.clamp(shore, shelf_height)
+    height += below_shelf * 15 / 16
+  }
+}
+
 // A continent rises from a shelf at its edge.
-fn continent_height(inland_km: F64) -> F64 { 500.0 - 1000.0 * (-inland_km / 400.0).exp() }
+fn continent_height(inland_km: F64) -> F64 {
+  F64(shelf_height) + 1000.0 * (1.0 - (-inland_km / 400.0).exp())
+}
 
 // Floor is made high on a ridge and subsides as it cools. It also slopes up to a continent.
 fn floor_height(age: Int, offshore_km: F64) -> F64 {

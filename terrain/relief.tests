@@ -19,3 +19,9 @@ test "the floor gets deeper away from a ridge" {
   [old_floor, flank, ridge] = profile(world, 90.0, [-20.0, 8.0, 20.0]) else panic("three")
   expect old_floor < flank < ridge
 }
+
+test "flattening the dry floor never turns a slope around" (drawn: List<i16>, wanted: u8) {
+  var rising = drawn.map(height => Int(height)).sorted()
+  flatten_dry_floor(edit rising, Int(wanted) % (rising.size + 1))
+  expect rising.is_sorted()
+}
