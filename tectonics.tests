@@ -163,3 +163,19 @@ test "most land is lowland, even where there's too little continent for it" {
   land = world.cells.filter(cell => cell.is_land())
   expect land.count(cell => cell.height < 1500) > land.size / 2
 }
+
+test "a trench lies along its boundary" {
+  world = make(Settings { ..earthlike, resolution: 24 }, each(1, 2))
+  trenches = world.features.filter(feature => feature.kind == :trench)
+  expect not trenches.is_empty()
+  for trench in trenches {
+    corners = world.boundaries[trench.boundary].lines.flat_map(line => line.map(point_of))
+    for cell in trench.cells {
+      expect corners.any(
+        corner => place.km_between(corner, point_of(world.cells[cell].center)) < 400.0
+      )
+    }
+  }
+}
+
+fn point_of(spot: Place) -> place.Vector { place.point_at(spot.latitude, spot.longitude) }

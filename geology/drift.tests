@@ -40,3 +40,21 @@ test "a lone plate keeps all of its crust, however far it turns" {
   expect world.sheets[0] == before
   expect world.surface.count(piece => piece.home != piece.cell) > grid.size() / 2
 }
+
+test "a continent that only ever meets ocean loses nothing" (seed: Int) {
+  var rng = random.new(seed)
+  grid = Grid.new(4)
+  owners = plates.divide(grid, 6, edit rng)
+  all_plates = List.filled_by(6, _ => plates.random_plate(edit rng))
+
+  // The last plate loses to every other where like meets like.
+  first_crust =
+    owners.map(plate => Crust { kind: if plate == 5 { :continent } else { :ocean }, formed: 0 })
+  var world = Drift.new(grid, all_plates, owners, first_crust)
+  for _ in 0..60 {
+    world.step()
+    for home, plate in owners {
+      expect (world.sheets[5].get(home)?.kind == :continent) == (plate == 5)
+    }
+  }
+}
