@@ -3,15 +3,15 @@
 pub module
 
 import random
-import ./geology/continents
-import ./geology/drift { Drift }
 import ./geology/boundaries
-import ./geology/history
-import ./terrain/features
-import ./geology/plates
+import ./geology/continents
 import ./geology/crust
+import ./geology/drift { Drift }
+import ./geology/history
+import ./geology/plates
 import ./sphere/grid { Grid }
 import ./sphere/place
+import ./terrain/features
 import ./terrain/planet
 import ./terrain/relief { Texture }
 

@@ -1,6 +1,5 @@
 // Draws maps of a planet.
 
-import arrays
 import tectonics { Motion, Planet }
 import ./picture { Color, Picture, color }
 
@@ -76,10 +75,10 @@ table ink_for(motion: Motion) -> u32 {
 // Steps of the golden angle keep the hues far apart, however many plates there are.
 fn plate_color(plate: Int) -> Color {
   hue = 137.5 * F64(plate)
-  [red, green, blue] =
-    arrays.map([0.0, 120.0, 240.0], turn => 218.0 + 32.0 * (hue + turn).to_radians().cos())
-  Color { red, green, blue }
+  Color { red: pale_level(hue), green: pale_level(hue + 120.0), blue: pale_level(hue + 240.0) }
 }
+
+fn pale_level(degrees: F64) -> F64 { 218.0 + 32.0 * degrees.to_radians().cos() }
 
 fn ramp(stops: [(F64, u32)], value: F64) -> Color {
   for at in 1..stops.size {

@@ -1,6 +1,5 @@
 // The plates in motion.
 
-import random
 import ../sphere/grid { Grid }
 import ./boundaries
 import ./crust { Crust, Piece }

@@ -1,3 +1,4 @@
+import random
 import ../sphere/place { point_at }
 import ./worlds
 
