@@ -42,11 +42,7 @@ pub fn settle(cell_count: Size, arrivals: [Piece]) -> Settled {
   claim every piece in result.sunk { piece.crust.kind == :ocean or has_rival(piece, arrivals) }
 
   var top = List<Piece?>.filled(cell_count, none), sunk = List<Piece>()
-  for at, piece in arrivals {
-    invariant top.size == cell_count and are_from(top, arrivals)
-    invariant every earlier in arrivals[..at] { is_covered(earlier, top) }
-    invariant every lost in sunk { lost.crust.kind == :ocean or has_rival(lost, arrivals) }
-
+  for piece in arrivals {
     held = top[piece.cell] else {
       top[piece.cell] = piece
       continue

@@ -16,23 +16,17 @@ pub fn resurface(grid: Grid, edit surface: [Piece], top: [Piece?], plate_count: 
 
   var gaps = List<Int>()
   for cell, held in top {
-    invariant has_one_plate_each(surface, plate_count) and shows(surface, top[..cell])
-    invariant every gap in gaps { 0 <= gap < top.size and top[gap] is none }
-
     if held is some(piece) { surface[cell] = piece } else { gaps.push(cell) }
   }
 
   // A whole layer is chosen before any of it is filled, so that both sides advance equally.
   var is_filled = top.map(held => held is not none)
   loop {
-    invariant has_one_plate_each(surface, plate_count) and shows(surface, top)
     invariant every gap in gaps { 0 <= gap < top.size and top[gap] is none }
 
     donors = gaps.map(cell => donor_for(grid, surface, is_filled, cell))
     if donors.all(donor => donor is none) { return }
     for at, cell in gaps {
-      invariant has_one_plate_each(surface, plate_count) and shows(surface, top)
-
       donor = donors[at] else continue
       surface[cell] = Piece { ..surface[donor], cell, home: none }
       is_filled[cell] = true

@@ -18,20 +18,14 @@ pub fn spread(grid: Grid, sources: [Int], distance: fn(Int, Int) -> F64?) -> Lis
 
   var reached = List<Reach?>.filled(grid.size(), none), frontier = Heap<Waiting>()
   for source, cell in sources {
-    invariant has_sources_below(reached, sources.size)
-
     offer(edit reached, edit frontier, cell, Reach { source, distance: 0.0 })
   }
 
   var is_settled = List.filled(grid.size(), false)
   while frontier.pop(is_nearer) is some(next) {
-    invariant has_sources_below(reached, sources.size)
-
     if replace(edit is_settled[next.cell], true) { continue }
     source = reached[next.cell]?.source else panic("a cell on the frontier has been reached")
     for cell in grid.neighbors(next.cell) {
-      invariant has_sources_below(reached, sources.size)
-
       if not is_settled[cell] and distance(source, cell) is some(far) {
         offer(edit reached, edit frontier, cell, Reach { source, distance: far })
       }

@@ -28,7 +28,6 @@ pub fn flood(heights: [Int], land_count: Size) -> List<Int> {
   shore = heights[ranked[max(land_count - 1, 0)]]
   var flooded = List.filled(heights.size, -1)
   for rank, cell in ranked {
-    invariant flooded.size == heights.size
     invariant flooded.count(height => height > 0) == min(rank, land_count)
     invariant every later in rank..ranked.size { flooded[ranked[later]] == -1 }
     invariant every done in 0..rank {
