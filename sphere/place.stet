@@ -23,7 +23,7 @@ pub const radius_km = 6371.0
 
 // Any finite longitude is accepted, since it only goes around the globe again.
 pub fn point_at(latitude: F64, longitude: F64) -> Vector fails InvalidPlace {
-  claim succeeds == (-90.0 <= latitude <= 90.0 and longitude.is_finite())
+  claim succeeds == is_on_globe(latitude, longitude)
 
   if not (-90.0 <= latitude <= 90.0 and longitude.is_finite()) {
     fail InvalidPlace { latitude, longitude }
@@ -32,6 +32,10 @@ pub fn point_at(latitude: F64, longitude: F64) -> Vector fails InvalidPlace {
   north = latitude.to_radians()
   east = longitude.floor_mod(360.0).to_radians()
   vec3(north.cos() * east.cos(), north.cos() * east.sin(), north.sin())
+}
+
+pub spec fn is_on_globe(latitude: F64, longitude: F64) -> Bool {
+  -90.0 <= latitude <= 90.0 and longitude.is_finite()
 }
 
 pub fn place_of(point: Vector) -> Place {

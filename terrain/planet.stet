@@ -77,16 +77,22 @@ pub fn map_of(world: Drift, texture: Texture, land_count: Size) -> Planet {
 
 // Returns the cell at a latitude and longitude, which are in degrees.
 pub fn Planet.sample(self, latitude: F64, longitude: F64) -> Cell fails InvalidPlace {
+  claim succeeds == place.is_on_globe(latitude, longitude)
+
   @cells[@cell_at(latitude, longitude)]
 }
 
 // Like `sample`, but returns the cell's position in `cells`.
 pub fn Planet.cell_at(self, latitude: F64, longitude: F64) -> Int fails InvalidPlace {
+  claim succeeds == place.is_on_globe(latitude, longitude)
+
   @grid.nearest(point_at(latitude, longitude))
 }
 
 // Returns a height in meters that slopes evenly between the centers of the cells.
 pub fn Planet.height_at(self, latitude: F64, longitude: F64) -> F64 fails InvalidPlace {
+  claim succeeds == place.is_on_globe(latitude, longitude)
+
   corners = @grid.triangle_around(point_at(latitude, longitude))
   corners.sum(((cell, weight)) => F64(@cells[cell].height) * weight)
 }
