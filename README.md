@@ -1,11 +1,11 @@
 # tectonics
 Builds whole-globe terrain by moving rigid plates over a sphere of cells. Mountains rise where the plates collide, and new floor forms where they part. You get heights, crust ages and coastlines, with the boundary that caused each range or trench, ready to sample at any latitude and longitude.
 
-Add it to a program with `stet add PATH_TO_THIS_FOLDER maps/tectonics`, and then:
+Add it to a program with `stet add PATH_TO_THIS_FOLDER local/tectonics`, and then:
 
 ```stet
 import random
-import maps/tectonics { Settings }
+import local/tectonics { Settings }
 
 fn main() {
   var rng = random.new(1)
@@ -52,9 +52,9 @@ The globe has 10 × resolution² + 2 cells. The same random numbers give much th
 
 ## What's proved
 - After every step, each cell belongs to exactly one plate, and it's one of those that you asked for.
-- Where plates bring both ocean and continent to a cell, it's continent after the step. A continent only ever loses a cell to another plate's continent, and only ocean floor is pulled down into a trench. Working out which cells a turned plate covers, and carrying its crust to the next step, are only tested.
+- Where plates bring both ocean and continent to a cell, it's continent after the step. A continent is only ever overridden by another plate's continent, and only ocean floor is pulled down into a trench. Working out which cells a turned plate covers, and carrying its crust to the next step, are only tested.
 - The map has exactly `settings.land_count()` land cells. That this is the share of the cells, rounded to the nearest, is only tested.
-- When the sea is let in, the highest cells stay dry. Of cells that tie in height, those with lower numbers do.
+- When the sea is let in, the highest cells stay dry. Of cells that tie in height, those with lower numbers do. Working out those heights is only tested.
 - Settings, latitudes and longitudes are refused exactly when they're out of range.
 
 These hold for calls that return. It isn't proved that a call never panics: many indexes and sums are checked at run time.
