@@ -43,9 +43,9 @@ pub fn map_of(world: Drift, texture: Texture, land_count: Size) -> Planet {
   claim result.cells.count(cell => cell.is_land()) == land_count
   claim result.plates.size == world.plates.size
 
-  var ground = relief.heights(world, texture)
-  relief.flatten_dry_floor(edit ground, land_count)
-  heights = sea.flood(ground, land_count)
+  ground = relief.heights(world, texture)
+  var heights = sea.flood(ground, land_count)
+  relief.flatten_dry_floor(edit heights, ground)
 
   all_features = features.find_all(world)
   var feature_of = List<Int?>.filled(heights.size, none)

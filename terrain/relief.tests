@@ -1,5 +1,6 @@
 import ../geology/worlds
 import ../sphere/place { point_at }
+import ./sea
 
 // Returns the heights at these latitudes, along one meridian.
 fn profile(world: Drift, longitude: F64, latitudes: [F64]) -> List<Int> {
@@ -21,7 +22,15 @@ test "the floor gets deeper away from a ridge" {
 }
 
 test "flattening the dry floor never turns a slope around" (drawn: List<i16>, wanted: u8) {
-  var rising = drawn.map(height => Int(height)).sorted()
-  flatten_dry_floor(edit rising, Int(wanted) % (rising.size + 1))
-  expect rising.is_sorted()
+  ground = drawn.map(height => Int(height)).sorted_by(height => -height)
+  var falling = sea.flood(ground, Int(wanted) % (ground.size + 1))
+  flatten_dry_floor(edit falling, ground)
+  expect falling.reversed().is_sorted()
+}
+
+test "dry floor shrinks to a sixteenth, and the shelves and what's above them keep their shape" {
+  ground = [1000, -500, -2100, -3700, -3800]
+  var flooded = sea.flood(ground, 4)
+  flatten_dry_floor(edit flooded, ground)
+  expect flooded == [1701, 201, 101, 1, -101]
 }
