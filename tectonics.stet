@@ -35,6 +35,11 @@ pub fn generate(settings: Settings, edit rng: random.Rng, steps: Size = 40) -> P
     result.cells.count(cell => cell.is_land()) == settings.land_count()
   }
 
+  // It's a simulation's own map, so all that's claimed of those holds here too.
+  claim if succeeds {
+    Simulation.step.calls.size == steps and Simulation.planet returned result
+  }
+
   var simulation = Simulation.new(settings, edit rng)
   for _ in 0..steps { simulation.step() }
   simulation.planet()
@@ -114,6 +119,9 @@ pub fn Simulation.step(edit self) {
 // Maps the planet as it is now. The simulation can go on afterward.
 pub fn Simulation.planet(self) -> Planet {
   claim result.cells.count(cell => cell.is_land()) == @land_count
+  claim result.ground == relief.heights(@drift, @texture)
+  claim result.cells.size == @cell_count()
+  claim every number, cell in result.cells { cell.plate == @plate_of(number) }
 
   planet.map_of(@drift, @texture, @land_count)
 }

@@ -36,12 +36,31 @@ pub type Planet {
   // They're where `height_at` is 0. Each ends at its first point, and has the land on its left.
   pub readonly coastlines: List<List<Place>>,
   grid: Frozen<Grid>,
+  // The height that the plates gave each cell, before there was any sea.
+  pub readonly ground: ProofOnly<List<Int>>,
 }
-  claim every cell in @cells { 0 <= cell.plate < @plates.size }
+  claim every cell in @cells { 0 <= cell.plate < @plates.size and cell.height != 0 }
+  claim is_highest_ground_dry(@cells, @ground)
+
+// Every land cell stood higher than every sea cell, or as high and has the lower number.
+pub spec fn is_highest_ground_dry(cells: [Cell], ground: [Int]) -> Bool {
+  ground.size == cells.size and every dry in 0..cells.size {
+    every wet in 0..cells.size {
+      if cells[dry].is_land() and not cells[wet].is_land() {
+        ground[dry] > ground[wet] or (ground[dry] == ground[wet] and dry < wet)
+      }
+    }
+  }
+}
 
 pub fn map_of(world: Drift, texture: Texture, land_count: Size) -> Planet {
   claim result.cells.count(cell => cell.is_land()) == land_count
-  claim result.plates.size == world.plates.size
+  claim identical(result.plates, world.plates) and result.cells.size == world.surface.size
+  claim result.ground == relief.heights(world, texture)
+  claim every number, cell in result.cells {
+    piece = world.surface[number]
+    cell.plate == piece.plate and cell.crust == piece.crust.kind
+  }
 
   ground = relief.heights(world, texture)
   var heights = sea.flood(ground, land_count)
@@ -72,12 +91,14 @@ pub fn map_of(world: Drift, texture: Texture, land_count: Size) -> Planet {
     features: all_features,
     coastlines: coasts.trace_all(world.grid, heights),
     grid: world.grid,
+    ground: proof_only(ground),
   }
 }
 
 // Returns the cell at a latitude and longitude, which are in degrees.
 pub fn Planet.sample(self, latitude: F64, longitude: F64) -> Cell fails InvalidPlace {
   claim succeeds == place.is_on_globe(latitude, longitude)
+  claim if succeeds { identical(result, @cells[@cell_at(latitude, longitude)]) }
 
   @cells[@cell_at(latitude, longitude)]
 }

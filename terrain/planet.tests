@@ -14,3 +14,11 @@ test "the highest ground is the land, even where it's flattened" {
     for rank, cell in ranked { expect cells[cell].is_land() == (rank < land_count) }
   }
 }
+
+test "a cell's age counts from when its crust formed" {
+  var rng = random.new(1)
+  cells = map_of(worlds.tipping(:continent, :continent, 10), Texture.new(edit rng), 0).cells
+  ages = cells.filter(cell => cell.crust == :ocean).map(cell => cell.age)
+  expect ages.min() == 0 and ages.all(age => age < 20)
+  expect cells.all(cell => cell.crust == :ocean or cell.age == 120)
+}
