@@ -26,9 +26,10 @@ pub type FeatureKind = features.FeatureKind
 pub type Place = place.Place
 pub type InvalidPlace = place.InvalidPlace
 
-// Makes a planet by letting its plates drift for `steps` steps of two million years.
+// Makes a planet by letting its plates drift for `steps` steps of two million years. It uses
+// no port, such as the clock, so the same arguments always give the same planet.
 pub fn generate(settings: Settings, edit rng: random.Rng, steps: Size = 40) -> Planet
-    fails InvalidSettings {
+    fails InvalidSettings uses nothing {
   claim succeeds == settings.is_valid()
   claim if succeeds { result.plates.size == settings.plate_count }
   claim if succeeds {

@@ -44,15 +44,29 @@ fn make(settings: Settings, seed: Int, steps: Size = 40) -> Planet {
   generate(settings, edit rng, steps)
 }
 
+fn expect_same(world: Planet, other: Planet) {
+  expect world.cells == other.cells
+  expect world.plates == other.plates
+  expect world.boundaries == other.boundaries
+  expect world.features == other.features
+  expect world.coastlines == other.coastlines
+}
+
 test "the same random numbers give the same planet, whether or not it's watched" {
-  var watched = start(earthlike, 5)
+  var rng = random.new(5), watched_rng = random.new(5)
+  world = generate(earthlike, edit rng)
+  var watched = Simulation.new(earthlike, edit watched_rng)
   for step in 0..40 {
     watched.step()
     if step % 10 == 0 { _ = watched.planet() }
   }
 
-  expect watched.planet().cells == make(earthlike, 5).cells
-  expect watched.planet().cells != make(earthlike, 6).cells
+  expect not world.features.is_empty() and not world.coastlines.is_empty()
+  expect_same(watched.planet(), world)
+  expect watched_rng.next() == rng.next()
+
+  other = make(earthlike, 6)
+  expect other.cells != world.cells and other.plates != world.plates
 }
 
 test "sampling a cell's center finds that cell and its height" {
