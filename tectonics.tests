@@ -97,20 +97,59 @@ type FewSteps = Int where 0 <= it <= 40
 // Small settings of every kind, from one plate to one for each cell, and from no land to no sea.
 data Small { resolution: Coarse, plates: u8, land: u8, seed: Int, steps: FewSteps }
 
-fn Small.settings(self) -> Settings {
+fn Small.planet(self) -> Planet {
   plate_count = 1 + Int(@plates) % grid.cell_count(@resolution)
-  Settings { resolution: @resolution, plate_count, land_share: F64(@land) / 255.0 }
+  settings = Settings { resolution: @resolution, plate_count, land_share: F64(@land) / 255.0 }
+  make(settings, @seed, @steps)
+}
+
+// From 10 up, a margin is more than one cell wide. At 32 it's four.
+type Fine = Int where 5 <= it <= 32
+
+test "the rules hold where margins are several cells wide" (
+  resolution: Fine,
+  plates: u8,
+  land: u8,
+  seed: Int,
+  steps: FewSteps,
+) {
+  set_time_limit(120s)
+  settings = Settings {
+    resolution,
+    plate_count: 1 + Int(plates) % 252,
+    land_share: F64(land) / 255.0,
+  }
+
+  expect_every_rule(make(settings, seed, steps), land)
+}
+
+test "the rules hold on a grid that's fine enough to draw" {
+  set_time_limit(120s)
+  expect_every_rule(make(Settings { resolution: 96, plate_count: 12, land_share: 0.4 }, 2), 102)
+}
+
+fn expect_every_rule(world: Planet, land_in_255: u8) {
+  expect_likely_cells(world, land_in_255)
+  expect_collisions_named(world)
+  expect_boundaries_where_plates_touch(world)
+  expect_coasts_at_sea_level(world)
 }
 
 test "any planet has the land that was asked for, and likely heights and ages" (small: Small) {
-  world = make(small.settings(), small.seed, small.steps)
+  expect_likely_cells(small.planet(), small.land)
+}
+
+fn expect_likely_cells(world: Planet, land_in_255: u8) {
   land = world.cells.count(cell => cell.is_land())
-  expect (255 * land - Int(small.land) * world.cells.size).abs() <= 127
+  expect (255 * land - Int(land_in_255) * world.cells.size).abs() <= 127
   expect world.cells.all(cell => 0 < cell.height.abs() < 25_000 and 0 <= cell.age < 4000)
 }
 
 test "each range and trench names a collision of its own plate" (small: Small) {
-  world = make(small.settings(), small.seed, small.steps)
+  expect_collisions_named(small.planet())
+}
+
+fn expect_collisions_named(world: Planet) {
   for number, feature in world.features {
     cause = world.boundaries[feature.boundary]
     expect cause.motion == :colliding and not cause.lines.is_empty()
@@ -126,7 +165,10 @@ test "each range and trench names a collision of its own plate" (small: Small) {
 }
 
 test "the active boundaries are between just the plates that touch" (small: Small) {
-  world = make(small.settings(), small.seed, small.steps)
+  expect_boundaries_where_plates_touch(small.planet())
+}
+
+fn expect_boundaries_where_plates_touch(world: Planet) {
   var touching = Map<(Int, Int), Int>(), drawn = Map<(Int, Int), Int>()
   for number, cell in world.cells {
     for neighbor in world.neighbors(number) {
@@ -158,7 +200,10 @@ test "every high mountain has a cause, and some outlast theirs" {
 }
 
 test "coastlines are at sea level, and cross every step from land to sea" (small: Small) {
-  world = make(small.settings(), small.seed, small.steps)
+  expect_coasts_at_sea_level(small.planet())
+}
+
+fn expect_coasts_at_sea_level(world: Planet) {
   var shores = 0
   for number, cell in world.cells {
     if cell.is_land() {
