@@ -133,6 +133,7 @@ fn expect_every_rule(world: Planet, land_in_255: u8) {
   expect_collisions_named(world)
   expect_boundaries_where_plates_touch(world)
   expect_coasts_at_sea_level(world)
+  expect_lines_face_the_right_way(world)
 }
 
 test "any planet has the land that was asked for, and likely heights and ages" (small: Small) {
@@ -238,3 +239,45 @@ test "a trench lies along its boundary" {
 }
 
 fn point_of(spot: Place) -> place.Vector { place.point_at(spot.latitude, spot.longitude) }
+
+test "a boundary has its first plate on the left, and a coast has the land there" (small: Small) {
+  expect_lines_face_the_right_way(small.planet())
+}
+
+fn expect_lines_face_the_right_way(world: Planet) {
+  // A third of the way from one cell's center to the next is well inside it.
+  stride = 3.81 / F64(world.cells.size).sqrt() / 3.0
+  for boundary in world.boundaries.filter(each_one => each_one.is_active()) {
+    for (left, right) in boundary.lines.flat_map(line => sides_of(line, stride)) {
+      expect world.sample(left.latitude, left.longitude).plate == boundary.plates.0
+      expect world.sample(right.latitude, right.longitude).plate == boundary.plates.1
+    }
+  }
+
+  for line in world.coastlines {
+    expect line.first() == line.last()
+    for (left, right) in sides_of(line, 1e-9) {
+      expect world.height_at(left.latitude, left.longitude) > 0.0
+      expect world.height_at(right.latitude, right.longitude) < 0.0
+    }
+  }
+}
+
+// Returns the places that are this many radians to the left and right of each step along a line.
+fn sides_of(line: [Place], radians: F64) -> List<(Place, Place)> {
+  List.filled_by(line.size - 1, at => {
+    (start, end) = (point_of(line[at]), point_of(line[at + 1]))
+    (middle, left) = (place.on_globe(start + end), place.on_globe(start.cross(end)))
+    (place.place_of(middle + left * radians), place.place_of(middle - left * radians))
+  })
+}
+
+test "a cell's neighbors go counterclockwise around it" {
+  world = make(earthlike, 1)
+  for number, cell in world.cells {
+    ring = world.neighbors(number).map(other => point_of(world.cells[other].center))
+    for at, neighbor in ring {
+      expect neighbor.cross(ring[(at + 1) % ring.size]).dot(point_of(cell.center)) > 0.0
+    }
+  }
+}

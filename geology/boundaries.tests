@@ -54,3 +54,15 @@ test "each edge between two plates is classified once" (seed: Int) {
 
   expect unseen.is_empty()
 }
+
+test "a border is in one stretch, wherever its plate's outline begins" {
+  grid = Grid.new(6)
+  still = List.filled(3, plates.turning_about(point_at(90.0, 0.0), 0.0))
+  turn = F64(30 * each(0..12))
+  owners = grid.centers.map(center => {
+    ((place_of(center).longitude + turn).floor_mod(360.0) / 120.0).to_int_clamped(0, 2)
+  })
+
+  borders = survey(grid, still, owners).map(stretch => stretch.meeting.plates)
+  expect borders.sorted() == [(0, 1), (0, 2), (1, 2)]
+}

@@ -1,7 +1,9 @@
-// A small world whose future is easy to work out by hand.
+// Small worlds for tests.
 
+import random
 import ../sphere/grid { Grid }
 import ../sphere/place { point_at }
+import ./continents
 import ./crust { Crust, CrustKind }
 import ./drift { Drift }
 import ./plates
@@ -18,4 +20,19 @@ pub fn tipping(north: CrustKind, south: CrustKind, steps: Size) -> Drift {
   var world = Drift.new(grid, both, owners, first_crust)
   for _ in 0..steps { world.step() }
   world
+}
+
+// A world of several plates, which each have both kinds of crust and meet in every way.
+pub data Drawn { resolution: Resolution, plate_count: PlateCount, seed: Int }
+
+pub type Resolution = Int where 2 <= it <= 14
+pub type PlateCount = Int where 2 <= it <= 20
+
+pub fn Drawn.start(self) -> Drift {
+  var rng = random.new(@seed)
+  grid = Grid.new(@resolution)
+  owners = plates.divide(grid, @plate_count, edit rng)
+  all_plates = List.filled_by(@plate_count, _ => plates.random_plate(edit rng))
+  first_crust = continents.first_crust(grid, owners, @plate_count, 0.35, edit rng)
+  Drift.new(grid, all_plates, owners, first_crust)
 }
