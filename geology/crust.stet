@@ -57,6 +57,20 @@ pub fn settle(cell_count: Size, arrivals: [Piece]) -> Settled {
   Settled { top, sunk }
 }
 
+// They're the same but for their mountains.
+pub spec fn Crust.is_like(self, other: Crust) -> Bool {
+  @kind == other.kind and @formed == other.formed
+}
+
+pub spec fn Piece.is_like(self, other: Piece) -> Bool {
+  @cell == other.cell
+    and @plate == other.plate
+    and @home == other.home
+    and @crust.is_like(other.crust)
+}
+
+pub spec fn Crust.is_new_floor(self, now: Int) -> Bool { @kind == :ocean and @formed == now }
+
 // Each piece on top is one that came to that cell.
 pub spec fn are_from(top: [Piece?], arrivals: [Piece]) -> Bool {
   every cell, held in top {

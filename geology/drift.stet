@@ -69,6 +69,14 @@ pub fn Drift.step(edit self) {
     piece.crust.kind == :ocean or @surface[piece.cell].crust.kind == :continent
   }
 
+  // Each cell has crust that a plate brought there, or a patch, or else new floor. That only forms
+  // where the nearest boundary was opening.
+  claim every cell, piece in @surface {
+    piece.home is none
+      or (any came in (old self).arrivals() { piece.is_like(came) })
+      or (piece.crust.is_new_floor(@time) and (old @margins).is_opening(cell))
+  }
+
   settled = crust.settle(@grid.size(), @arrivals())
   @time += step_length
   gaps.resurface(@grid, edit @surface, settled.top, @plates.size)
@@ -88,6 +96,10 @@ pub fn Drift.arrivals(self) -> List<Piece> {
 fn Drift.make_new_floor(edit self, top: [Piece?]) {
   proved require gaps.shows(@surface, top)
   claim gaps.shows(@surface, top)
+  claim every cell, piece in @surface {
+    identical(piece, (old @surface)[cell])
+      or (piece.crust.is_new_floor(@time) and @margins.is_opening(cell))
+  }
 
   between_plates = Set.of(gaps.between_plates(@grid, @surface))
   for cell, held in top {
@@ -108,7 +120,7 @@ fn Drift.survey(edit self) {
 }
 
 fn Drift.raise_mountains(edit self) {
-  claim every cell, piece in @surface { piece.crust.kind == (old @surface)[cell].crust.kind }
+  claim every cell, piece in @surface { piece.is_like((old @surface)[cell]) }
 
   for cell in 0..@surface.size {
     push = if @margins.at(cell) is some(margin) {

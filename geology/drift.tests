@@ -1,6 +1,7 @@
 import random
 import ../sphere/place { point_at }
-import ./worlds
+import ../sphere/regions
+import ./worlds { Drawn }
 
 fn Drift.piece_at(self, latitude: F64, longitude: F64) -> Piece {
   @surface[@grid.nearest(point_at(latitude, longitude))]
@@ -56,6 +57,45 @@ test "a continent that only ever meets ocean loses nothing" (seed: Int) {
     world.step()
     for home, plate in owners {
       expect (world.sheets[5].get(home)?.kind == :continent) == (plate == 5)
+    }
+  }
+}
+
+test "no floor forms where plates collide head on" {
+  var world = worlds.tipping(:continent, :continent, 0)
+  for _ in 0..40 {
+    world.step()
+    for piece in world.surface {
+      if piece.crust.kind == :ocean { expect world.grid.centers[piece.cell].y > -0.1 }
+    }
+  }
+}
+
+// The other side gets a little too, since a jog in a sliding boundary opens a gap behind it.
+test "plates that mostly slide make floor on the side where they move apart" {
+  world = worlds.turning(each(45.0, 80.0), :continent, :continent, 20)
+  floor = world.surface.filter(piece => piece.crust.kind == :ocean)
+  expect floor.count(piece => world.grid.centers[piece.cell].y > 0.0) > floor.size * 3 / 4
+}
+
+test "a gap gets new floor just if it's between plates that were moving apart" (drawn: Drawn) {
+  var world = drawn.start()
+  for step in 1..=12 {
+    before = world
+    covered = Set.of(world.arrivals().map(piece => piece.cell))
+    world.step()
+    for (is_covered, gap) in regions.groups(world.grid, cell => some(covered.has(cell))) {
+      if is_covered { continue }
+      rim = gap.flat_map(cell => world.grid.neighbors(cell).map(other => Int(other)))
+      sides = Set.of((gap + rim).map(cell => world.surface[cell].plate))
+      for cell in gap {
+        piece = world.surface[cell]
+        is_rift = sides.size > 1 and (before.margins.at(cell)?.contact.closing else 0.0) < 0.0
+        expect (piece.home is not none) == is_rift
+        if is_rift {
+          expect piece.crust.kind == :ocean and piece.crust.formed == 2 * step
+        }
+      }
     }
   }
 }

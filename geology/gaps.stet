@@ -13,10 +13,16 @@ pub fn resurface(grid: Grid, edit surface: [Piece], top: [Piece?], plate_count: 
   }
 
   claim has_one_plate_each(surface, plate_count) and shows(surface, top)
+  claim every cell, held in top { held is not none or surface[cell].home is none }
 
   var gaps = List<Int>()
   for cell, held in top {
-    if held is some(piece) { surface[cell] = piece } else { gaps.push(cell) }
+    if held is some(piece) {
+      surface[cell] = piece
+    } else {
+      surface[cell].home = none
+      gaps.push(cell)
+    }
   }
 
   // A whole layer is chosen before any of it is filled, so that both sides advance equally.

@@ -35,3 +35,10 @@ pub fn Margins.at(self, cell: Int) -> Margin? {
   reach = try @reached[cell]
   Margin { contact: @contacts[reach.source], km: reach.distance }
 }
+
+pub spec fn Margins.is_opening(self, cell: Int) -> Bool {
+  0 <= cell < @reached.size
+    and @reached[cell] is some(reach)
+    and 0 <= reach.source < @contacts.size
+    and @contacts[reach.source].closing < 0.0
+}

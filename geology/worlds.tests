@@ -12,8 +12,13 @@ import ./plates
 // north tips over at up to 50 km in a million years. It runs into the south at longitude -90, and
 // pulls away from it at longitude 90.
 pub fn tipping(north: CrustKind, south: CrustKind, steps: Size) -> Drift {
+  turning(0.0, north, south, steps)
+}
+
+// The same, but the higher the north's pole is, the more it slides and the less it tips.
+pub fn turning(pole_latitude: F64, north: CrustKind, south: CrustKind, steps: Size) -> Drift {
   grid = Grid.new(16)
-  pole = point_at(0.0, 0.0)
+  pole = point_at(pole_latitude, 0.0)
   owners = grid.centers.map(center => Int(center.z < 0.02))
   first_crust = owners.map(plate => Crust { kind: [north, south][plate], formed: -100 })
   both = [plates.turning_about(pole, 50.0), plates.turning_about(pole, 0.0)]
