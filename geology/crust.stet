@@ -38,6 +38,16 @@ pub fn settle(cell_count: Size, arrivals: [Piece]) -> Settled {
   claim result.top.size == cell_count and are_from(result.top, arrivals)
   claim every piece in arrivals { is_covered(piece, result.top) }
 
+  // What isn't left on top is sunk, and nothing else is.
+  claim every piece in arrivals {
+    identical(result.top[piece.cell], some(piece))
+      or any lost in result.sunk { identical(lost, piece) }
+  }
+
+  claim every piece in result.sunk {
+    any came in arrivals { identical(came, piece) }
+  }
+
   // A continent is only ever lost to another plate's continent.
   claim every piece in result.sunk { piece.crust.kind == :ocean or has_rival(piece, arrivals) }
 
@@ -69,6 +79,10 @@ pub spec fn Piece.is_like(self, other: Piece) -> Bool {
     and @crust.is_like(other.crust)
 }
 
+pub spec fn Piece.is_kept_at(self, plate: Int, home: Int) -> Bool {
+  @plate == plate and @home == some(home)
+}
+
 pub spec fn Crust.is_new_floor(self, now: Int) -> Bool { @kind == :ocean and @formed == now }
 
 // Each piece on top is one that came to that cell.
@@ -87,7 +101,8 @@ pub spec fn is_covered(piece: Piece, top: [Piece?]) -> Bool {
     and (piece.crust.kind == :ocean or upper.crust.kind == :continent)
 }
 
-spec fn has_rival(piece: Piece, arrivals: [Piece]) -> Bool {
+// Another plate brings a continent to the same cell.
+pub spec fn has_rival(piece: Piece, arrivals: [Piece]) -> Bool {
   any other in arrivals {
     other.cell == piece.cell and other.plate != piece.plate and other.crust.kind == :continent
   }

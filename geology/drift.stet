@@ -77,6 +77,38 @@ pub fn Drift.step(edit self) {
       or (piece.crust.is_new_floor(@time) and (old @margins).is_opening(cell))
   }
 
+  // Crust that came to a cell is carried on just if it's on top somewhere, so what sank is gone.
+  claim every came in (old self).arrivals() {
+    came.home is some(home)
+      and @sheets[came.plate].has(home)
+        == any piece in @surface { piece.is_kept_at(came.plate, home) }
+  }
+
+  // A plate gains nothing but new floor, so what's gone never comes back.
+  claim every plate in 0..@sheets.size {
+    every home: Int {
+      if @sheets[plate].get(home) is some(now) {
+        if (old @sheets)[plate].get(home) is some(before) {
+          now.is_like(before)
+        } else {
+          now.is_new_floor(@time)
+        }
+      }
+    }
+  }
+
+  // A plate only loses crust that came to a cell, and only loses continent to another continent.
+  claim every plate in 0..@sheets.size {
+    every home: Int {
+      if (old @sheets)[plate].get(home) is some(before) and not @sheets[plate].has(home) {
+        any came in (old self).arrivals() {
+          came.is_kept_at(plate, home)
+            and (before.kind == :ocean or crust.has_rival(came, (old self).arrivals()))
+        }
+      }
+    }
+  }
+
   settled = crust.settle(@grid.size(), @arrivals())
   @time += step_length
   gaps.resurface(@grid, edit @surface, settled.top, @plates.size)
@@ -98,15 +130,22 @@ fn Drift.make_new_floor(edit self, top: [Piece?]) {
   claim gaps.shows(@surface, top)
   claim every cell, piece in @surface {
     identical(piece, (old @surface)[cell])
-      or (piece.crust.is_new_floor(@time) and @margins.is_opening(cell))
+      or (piece.crust.is_new_floor(@time)
+        and @margins.is_opening(cell)
+        and piece.home is some(home)
+        and not @sheets[piece.plate].has(home))
   }
 
   between_plates = Set.of(gaps.between_plates(@grid, @surface))
   for cell, held in top {
     if held is not none or not between_plates.has(cell) { continue }
     if @margins.at(cell) is some(margin) and margin.contact.closing < 0.0 {
-      turn = plates.rotation(@plates[@surface[cell].plate], @time)
-      @surface[cell].home = sheet.home_of(@grid, turn, cell)
+      plate = @surface[cell].plate
+      home = sheet.home_of(@grid, plates.rotation(@plates[plate], @time), cell)
+
+      // The proof that no continent is overwritten rests on this, since it can't see the geometry.
+      if @sheets[plate].has(home) { panic("a plate has no crust over a gap") }
+      @surface[cell].home = home
       @surface[cell].crust = Crust { kind: :ocean, formed: @time }
     }
   }
@@ -135,6 +174,21 @@ fn Drift.raise_mountains(edit self) {
 
 // Brings the sheets up to date. Crust that sank in one cell and is on top in the next is kept.
 fn store(edit sheets: [Sheet], surface: [Piece], sunk: [Piece]) {
+  claim every plate in 0..sheets.size {
+    every home: Int {
+      held = sheets[plate].get(home)
+      if any piece in surface { piece.is_kept_at(plate, home) } {
+        any piece in surface {
+          piece.is_kept_at(plate, home) and identical(held, some(piece.crust))
+        }
+      } else if any piece in sunk { piece.is_kept_at(plate, home) } {
+        held is none
+      } else {
+        identical(held, (old sheets)[plate].get(home))
+      }
+    }
+  }
+
   for piece in sunk {
     if piece.home is some(home) { _ = sheets[piece.plate].swap_remove(home) }
   }

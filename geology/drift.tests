@@ -1,6 +1,7 @@
 import random
 import ../sphere/place { point_at }
 import ../sphere/regions
+import ./crust { CrustKind }
 import ./worlds { Drawn }
 
 fn Drift.piece_at(self, latitude: F64, longitude: F64) -> Piece {
@@ -97,5 +98,33 @@ test "a gap gets new floor just if it's between plates that were moving apart" (
         }
       }
     }
+  }
+}
+
+// In 200 steps the north turns half way around, so all of the losing plate's first crust has gone
+// under. Any that it still carried would then come up on the far side.
+test "crust that sank never comes up again" {
+  (north, south) =
+    each((CrustKind.ocean, CrustKind.continent), (:ocean, :ocean), (:continent, :continent))
+  world = worlds.tipping(north, south, 260)
+  sinking_plate = if north == south { 1 } else { 0 }
+  for piece in world.surface {
+    is_near_axis = world.grid.centers[piece.cell].x.abs() > 0.95
+    if piece.plate == sinking_plate and not is_near_axis { expect piece.crust.formed > 0 }
+  }
+}
+
+test "a plate carries on what stayed on top, and what came to no cell" (drawn: Drawn) {
+  var world = drawn.start()
+  for _ in 0..12 {
+    var expected = copy world.sheets
+    arrivals = world.arrivals()
+    world.step()
+    for piece in arrivals { _ = expected[piece.plate].swap_remove(try piece.home) }
+    for piece in world.surface {
+      if piece.home is some(home) { expected[piece.plate][home] = piece.crust }
+    }
+
+    expect world.sheets == expected
   }
 }

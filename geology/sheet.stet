@@ -17,6 +17,9 @@ pub fn home_of(grid: Grid, turn: Mat3<F64>, cell: Int) -> Int {
 // Returns a piece for each cell that each plate's sheet covers, once it has made its turn.
 pub fn lay_all(grid: Grid, sheets: [Sheet], turns: [Mat3<F64>]) -> List<Piece> {
   claim every piece in result { 0 <= piece.plate < sheets.size }
+  claim every piece in result {
+    piece.home is some(home) and identical(sheets[piece.plate].get(home), some(piece.crust))
+  }
 
   var pieces = List<Piece>(), last_tried_by = List<Int?>.filled(grid.size(), none)
   for plate, sheet in sheets {
