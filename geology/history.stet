@@ -20,7 +20,16 @@ pub data Boundary {
 
 pub fn Boundary.is_active(self) -> Bool { @last_seen == 0 }
 
+pub spec fn Boundary.has_plate(self, plate: Int) -> Bool {
+  @plates.0 == plate or @plates.1 == plate
+}
+
+pub spec fn Boundary.is_between(self, plate: Int, other: Int) -> Bool {
+  @plates == (plate, other) or @plates == (other, plate)
+}
+
 pub type History { entries: Map<Meeting, Entry> }
+  claim every at, entry in @entries.entry_list() { entry.value.number == at }
 
 // A boundary keeps its number for good. Its times are counted from the start of the drift.
 type Entry { number: Int, first_time: Int, last_time: Int, stretches: List<Stretch> }
@@ -37,9 +46,22 @@ pub fn History.record(edit self, time: Int, stretches: [Stretch]) {
 }
 
 // Returns a position in the list that `boundaries` makes.
-pub fn History.number_of(self, meeting: Meeting) -> Int? { @entries.get(meeting)?.number }
+pub fn History.number_of(self, meeting: Meeting) -> Int? {
+  claim if result is some(number) { @lists(meeting, number) }
+
+  @entries.get(meeting)?.number
+}
+
+pub spec fn History.lists(self, meeting: Meeting, number: Int) -> Bool {
+  0 <= number < @entries.size and @entries.entry_list()[number].key == meeting
+}
 
 pub fn History.boundaries(self, grid: Grid, now: Int) -> List<Boundary> {
+  claim result.size == @entries.size
+  claim every number, boundary in result {
+    @lists(Meeting { plates: boundary.plates, motion: boundary.motion }, number)
+  }
+
   @entries.map((meeting, entry) => Boundary {
     plates: meeting.plates,
     motion: meeting.motion,

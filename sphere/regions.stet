@@ -57,6 +57,11 @@ pub fn groups<Label: Equal + Plain>(
   grid: Grid,
   label_of: fn(Int) -> Label?,
 ) -> List<(Label, List<Int>)> {
+  claim every group in result {
+    not group.1.is_empty()
+      and every cell in group.1 { 0 <= cell < grid.size() and label_of(cell) == some(group.0) }
+  }
+
   var found = List<(Label, List<Int>)>(), is_seen = List.filled(grid.size(), false)
   for first in 0..grid.size() {
     label = label_of(first) else continue

@@ -16,6 +16,19 @@ pub data Feature { kind: FeatureKind, boundary: Int, cells: List<Int> }
 const least_relief = 1000.0
 
 pub fn find_all(world: Drift) -> List<Feature> {
+  claim every feature in result {
+    every cell in feature.cells {
+      0 <= cell < world.surface.size
+        and other_plate(world, cell, feature.kind) is some(other)
+        and world.history.lists(
+          meeting_of(world.surface[cell].plate, other, :colliding),
+          feature.boundary,
+        )
+    }
+  }
+
+  claim every feature in result { not feature.cells.is_empty() }
+
   causes = List.filled_by(world.grid.size(), cell => cause_at(world, cell))
   found = regions.groups(world.grid, cell => causes[cell])
   found.map((((kind, boundary), cells)) => Feature { kind, boundary, cells })
@@ -38,4 +51,12 @@ fn cause_at(world: Drift, cell: Int) -> (FeatureKind, Int)? {
 fn collision_of(world: Drift, plate: Int, other: Int) -> Int {
   world.history.number_of(meeting_of(plate, other, :colliding))
     else panic("every collision is recorded")
+}
+
+// The plate that pushed this cell up hardest, or that it's sinking under.
+pub spec fn other_plate(world: Drift, cell: Int, kind: FeatureKind) -> Int? {
+  match kind {
+    :range => world.surface[cell].crust.uplift?.against
+    :trench => relief.trench_at(world, cell)?.under
+  }
 }

@@ -42,6 +42,23 @@ pub type Planet {
   claim every cell in @cells { 0 <= cell.plate < @plates.size and cell.height != 0 }
   claim is_highest_ground_dry(@cells, @ground)
 
+  // Each range and trench names a collision of its own plate, and a trench is all ocean floor.
+  claim every feature in @features {
+    0 <= feature.boundary < @boundaries.size
+      and @boundaries[feature.boundary].motion == :colliding
+      and every cell in feature.cells {
+        0 <= cell < @cells.size
+          and @boundaries[feature.boundary].has_plate(@cells[cell].plate)
+          and (feature.kind == :range or @cells[cell].crust == :ocean)
+      }
+  }
+
+  claim every number, cell in @cells {
+    if cell.feature is some(feature) {
+      0 <= feature < @features.size and @features[feature].cells.has(number)
+    }
+  }
+
 // Every land cell stood higher than every sea cell, or as high and has the lower number.
 pub spec fn is_highest_ground_dry(cells: [Cell], ground: [Int]) -> Bool {
   ground.size == cells.size and every dry in 0..cells.size {
@@ -60,6 +77,14 @@ pub fn map_of(world: Drift, texture: Texture, land_count: Size) -> Planet {
   claim every number, cell in result.cells {
     piece = world.surface[number]
     cell.plate == piece.plate and cell.crust == piece.crust.kind
+  }
+
+  // The collision that a feature names is the one that made it.
+  claim every feature in result.features {
+    every cell in feature.cells {
+      features.other_plate(world, cell, feature.kind) is some(other)
+        and result.boundaries[feature.boundary].is_between(result.cells[cell].plate, other)
+    }
   }
 
   ground = relief.heights(world, texture)
