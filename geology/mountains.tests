@@ -33,3 +33,20 @@ test "a range levels off while it's pushed, and wears away afterward" {
   for _ in 0..200 { uplift = after_step(uplift, none) }
   expect (try uplift).height < 50.0
 }
+
+test "a range halves in about 45 million years" {
+  var uplift: Uplift? = push_of(4000.0, 1)
+  for _ in 0..44 / drift.step_length { uplift = after_step(uplift, none) }
+  expect (try after_step(uplift, none)).height < 2000.0 < (try uplift).height
+}
+
+// A step's push, if it has one, is from a plate with that step's number.
+test "a range's cause is the hardest push, allowing for erosion since" (pushes: List<u8?>) {
+  var uplift: Uplift? = none, left_of = List<(Int, F64)>()
+  for step, push in pushes {
+    uplift = after_step(uplift, push.map(height => push_of(F64(height), step)))
+    for edit earlier in left_of { earlier.1 *= kept_each_step }
+    if push is some(height) { left_of.push((step, F64(height))) }
+    expect uplift?.against == left_of.max_by(each_one => each_one.1)?.0
+  }
+}

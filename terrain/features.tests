@@ -1,4 +1,8 @@
-import ../geology/worlds
+import ../geology/crust { Crust, CrustKind }
+import ../geology/plates
+import ../geology/worlds { Drawn }
+import ../sphere/grid { Grid }
+import ../sphere/place { point_at }
 
 test "a trench is on the ocean's side and its range on the continent's, whichever is moving" {
   ocean_plate = each(0, 1)
@@ -23,4 +27,71 @@ test "a trench is on the ocean's side and its range on the continent's, whicheve
 test "two continents make a range and no trench" {
   found = find_all(worlds.tipping(:continent, :continent, 20))
   expect not found.is_empty() and found.all(feature => feature.kind == :range)
+}
+
+test "of two ocean floors, the lower plate number gets an arc and the other a trench" {
+  world = worlds.tipping(:ocean, :ocean, 20)
+  found = find_all(world)
+  expect FeatureKind.all.all(kind => found.any(feature => feature.kind == kind))
+  for feature in found {
+    plate = if feature.kind == :range { 0 } else { 1 }
+    expect feature.cells.all(cell => world.surface[cell].plate == plate)
+  }
+
+  for piece in world.surface {
+    is_off_axis = world.grid.centers[piece.cell].x.abs() < 0.8
+    if piece.plate == 0 { expect relief.trench_at(world, piece.cell) is none }
+    if piece.plate == 1 and is_off_axis { expect piece.crust.uplift is none }
+  }
+}
+
+test "plates that only slide make no range or trench" {
+  expect find_all(worlds.turning(90.0, each(:ocean, :continent), :continent, 3)).is_empty()
+}
+
+// Plate 0 is a band around the equator that stands still. Plate 1 runs into it from the north, and
+// plate 2 from the south.
+fn band_between_caps(band: CrustKind, caps: CrustKind) -> Drift {
+  grid = Grid.new(16)
+  owners =
+    grid.centers.map(center => if center.z > 0.5 { 1 } else if center.z < -0.5 { 2 } else { 0 })
+  first_crust =
+    owners.map(plate => Crust { kind: if plate == 0 { band } else { caps }, formed: -100 })
+  all_plates = [0.0, 50.0, 50.0].map(speed => plates.turning_about(point_at(0.0, 0.0), speed))
+  var world = Drift.new(grid, all_plates, owners, first_crust)
+  for _ in 0..12 { world.step() }
+  world
+}
+
+test "a plate that's hit from two sides names the right collision on each" {
+  (band, caps) =
+    each((CrustKind.continent, CrustKind.ocean), (:ocean, :continent), (:continent, :continent))
+  world = band_between_caps(band, caps)
+  all = world.history.boundaries(world.grid, world.time)
+  var named = Set<(Int, Int)>()
+  for feature in find_all(world) {
+    cause = all[feature.boundary].plates
+    for cell in feature.cells {
+      expect cause == if world.grid.centers[cell].z > 0.0 { (0, 1) } else { (0, 2) }
+      if world.surface[cell].plate == 0 { named.add(cause) }
+    }
+  }
+
+  expect named.size == 2
+}
+
+test "a cell is in a range or a trench just if it's been moved by 1,000 m" (drawn: Drawn) {
+  var world = drawn.start()
+  for _ in 0..15 { world.step() }
+  var kinds = Map<Int, FeatureKind>()
+  for feature in find_all(world) {
+    for cell in feature.cells { kinds[cell] = feature.kind }
+  }
+
+  for cell, piece in world.surface {
+    raised = piece.crust.uplift?.height else 0.0
+    lowered = relief.trench_at(world, cell)?.depth else 0.0
+    expect (kinds.get(cell) == :range) == (raised - lowered >= 1000.0)
+    expect (kinds.get(cell) == :trench) == (lowered - raised >= 1000.0)
+  }
 }
