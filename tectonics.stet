@@ -71,6 +71,9 @@ InvalidSettings is Shown {
 pub fn Settings.land_count(self) -> Size fails InvalidSettings {
   claim succeeds == @is_valid()
   claim if succeeds { result <= grid.cell_count(@resolution) }
+  claim if succeeds {
+    (F64(result) - @land_share * F64(10 * @resolution * @resolution + 2)).abs() <= 0.500_01
+  }
 
   resolution = grid.Resolution.of(@resolution) else fail :resolution(@resolution)
   cell_count = grid.cell_count(resolution)

@@ -14,6 +14,33 @@ test "settings out of range are refused" {
   ) fails :land_share(_)
 }
 
+test "a refusal says what was wrong" {
+  for (settings, message) in [
+    (
+      Settings { ..earthlike, resolution: 20_725 },
+      "the resolution has to be from 1 to 20724, not 20725",
+    ),
+    (
+      Settings { ..earthlike, plate_count: 1443 },
+      "the plate count has to be from 1 to the number of cells, not 1443",
+    ),
+    (Settings { ..earthlike, land_share: 1.5 }, "the share of land has to be from 0 to 1, not 1.5"),
+  ] {
+    said: Text = "{settings.land_count()}" catch e { "{e}" }
+    expect said == message
+  }
+
+  refusal: Text = "{make(earthlike, 1, 0).cell_at(91.0, 7.0)}" catch e { "{e}" }
+  expect refusal == "latitude 91, longitude 7 isn't on the globe"
+}
+
+test "continent starts at 1.4 times the share of land, and is older than the floor" (seed: Int) {
+  (land_share, continents) = each((0.0, 0), (0.1, 202), (0.5, 1010), (0.75, 1442))
+  cells = make(Settings { ..earthlike, land_share }, seed, 0).cells
+  expect cells.count(cell => cell.crust == :continent) == continents
+  expect cells.all(cell => (cell.age > 180) == (cell.crust == :continent))
+}
+
 test "a share can ask for any number of land cells" {
   for wanted in 0..=1442 {
     expect Settings { ..earthlike, land_share: F64(wanted) / 1442.0 }.land_count() == wanted
@@ -101,6 +128,33 @@ fn Small.planet(self) -> Planet {
   plate_count = 1 + Int(@plates) % grid.cell_count(@resolution)
   settings = Settings { resolution: @resolution, plate_count, land_share: F64(@land) / 255.0 }
   make(settings, @seed, @steps)
+}
+
+test "any place has the nearest cell, and a height from among those around it" (
+  small: Small,
+  places: List<(F64, F64)>,
+) {
+  world = small.planet()
+  for (latitude, longitude) in places {
+    if not longitude.is_finite() or not latitude.is_finite() {
+      expect world.sample(latitude, longitude) fails InvalidPlace { .. }
+      continue
+    }
+
+    spot = Place {
+      latitude: if latitude.abs() <= 90.0 { latitude } else { latitude % 90.0 },
+      longitude,
+    }
+
+    km = world.cells.map(cell => place.km_between(point_of(cell.center), point_of(spot)))
+    number = world.cell_at(spot.latitude, longitude)
+    expect km[number] < (try km.min()) + 1e-6
+
+    around = (world.neighbors(number) + [number]).map(cell => F64(world.cells[cell].height))
+    expect (try around.min()) - 1e-6
+      < world.height_at(spot.latitude, longitude)
+      < (try around.max()) + 1e-6
+  }
 }
 
 // From 10 up, a margin is more than one cell wide. At 32 it's four.

@@ -19,3 +19,14 @@ test "a plate that turns about the north pole goes east" {
   end = place_of(rotation(plate, 20).apply(start))
   expect end.latitude.is_near(0.0, 1e-9) and end.longitude.is_near(8.993, 0.001)
 }
+
+test "a plate reports the pole that it turns about" {
+  pole = turning_about(point_at(-35.0, 120.0), 20.0).pole()
+  expect pole.latitude.is_near(-35.0, 1e-9) and pole.longitude.is_near(120.0, 1e-9)
+}
+
+test "plates move at 1.5 to 5 cm a year" {
+  var rng = random.new(1)
+  cm_a_year = List.filled_by(1000, _ => random_plate(edit rng).speed() / 10.0)
+  expect 1.5 <= (try cm_a_year.min()) < 1.6 and 4.9 < (try cm_a_year.max()) <= 5.0
+}

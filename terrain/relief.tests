@@ -1,4 +1,7 @@
+import math
+import ../geology/crust { Crust }
 import ../geology/worlds
+import ../sphere/grid { Grid }
 import ../sphere/place { point_at }
 import ./sea
 
@@ -33,4 +36,20 @@ test "dry floor shrinks to a sixteenth, and the shelves and what's above them ke
   var flooded = sea.flood(ground, 4)
   flatten_dry_floor(edit flooded, ground)
   expect flooded == [1701, 201, 101, 1, -101]
+}
+
+test "hills travel with their plate" {
+  // A fifth of a turn about the poles lays the grid on itself. At this speed, it takes ten steps.
+  grid = Grid.new(6)
+  plate = plates.turning_about(point_at(90.0, 0.0), math.tau / 5.0 * place.radius_km / 20.0)
+  land = List.filled(grid.size(), Crust { kind: :continent, formed: -100 })
+  var world = Drift.new(grid, [plate], List.filled(grid.size(), 0), land), rng = random.new(1)
+  texture = Texture.new(edit rng)
+  before = heights(world, texture)
+  for _ in 0..10 { world.step() }
+  after = heights(world, texture)
+  expect after != before
+  for cell, center in grid.centers {
+    expect after[grid.nearest(plates.rotation(plate, 20).apply(center))] == before[cell]
+  }
 }
