@@ -1,0 +1,18 @@
+#!/bin/sh
+# Makes a large planet with the built demo, which only sees what a user of the package does. There's
+# too little continent for this much land, so the sea falls below the shelves.
+set -eu
+
+work=$(mktemp -d)
+trap 'rm -rf "$work"' EXIT
+stet build demo/main.stet -o "$work/demo"
+cd "$work"
+./demo --seed 2 --resolution 256 --plates 12 --land 0.8 --rows 100 > report
+cat report
+
+grep -qx '524,290 of 655,362 cells are land' report
+grep -q '^Highest: .* in a range where plates' report
+grep -q '^Deepest: .* in a trench where plates' report
+for map in relief ages plates; do
+  [ "$(wc -c < $map.bmp)" -eq $((54 + 4 * 200 * 100)) ]
+done
