@@ -51,12 +51,29 @@ The globe has 10 × resolution² + 2 cells. The same random numbers give much th
 | 512 | 2,621,442 | 15 km | 53 s | 1 GB |
 
 ## What's proved
-- After every step, each cell belongs to exactly one plate, and it's one of those that you asked for.
-- Where plates bring both ocean and continent to a cell, it's continent after the step. A continent is only ever overridden by another plate's continent, and only ocean floor is pulled down into a trench. Working out which cells a turned plate covers, and carrying its crust to the next step, are only tested.
-- The map has exactly `settings.land_count()` land cells. That this is the share of the cells, rounded to the nearest, is only tested.
-- When the sea is let in, the highest cells stay dry. Of cells that tie in height, those with lower numbers do. Working out those heights is only tested.
-- Settings, latitudes and longitudes are refused exactly when they're out of range.
+- **Plates.** After every step, each cell belongs to exactly one plate, and it's one of those that you asked for. The map shows that same plate.
+- **Sinking.** Where plates bring both ocean and continent to a cell, it's continent after the step. Crust that came to a cell and is left on top of none is gone from its plate. A plate only loses continent where another brings continent to the same cell, and it gains nothing but new floor. Working out which cells a turned plate covers is only tested.
+- **New floor.** It only appears on a cell whose nearest boundary was opening. Finding that boundary and its motion, and that rifts do get floor, are only tested.
+- **Land.** The map has exactly `settings.land_count()` land cells, which is the share of 10 × resolution² + 2, rounded to the nearest. That a half rounds up is only tested. No cell's height is 0.
+- **The sea.** On every planet that you get, the land is the ground that stood highest before the sea was let in. Of cells that tied, those with lower numbers are dry. Working out those heights is only tested.
+- **Ranges and trenches.** Each names a colliding boundary of its own plate, and a trench is all ocean floor. The boundary's other plate is the one that the range's crust records as having pushed hardest, or the one that the trench was found to sink under. Keeping that record, and finding the ranges and trenches, are only tested.
+- **Refusals.** Settings, latitudes and longitudes are refused exactly when they're out of range.
 
-These hold for calls that return. It isn't proved that a call never panics: many indexes and sums are checked at run time.
+The compiler also checks that `generate` reads no clock, file or random numbers other than yours.
 
-The rest is only tested. That includes the grid and sampling, how boundaries are classified, where floor and mountains form, that each range and trench names a collision of its own plate, that coastlines follow sea level, and that the same random numbers give the same planet.
+These hold for calls that return. It isn't proved that a call never panics.
+
+## What's checked at run time
+Many indexes and sums are, and so are three things that the proofs rest on. A call panics if one is false.
+- New floor never replaces crust that its plate still carries.
+- Two pieces that compete for a cell are from different plates.
+- The collision that a range or a trench names was really recorded.
+
+## What's only tested
+All the rest, on drawn planets with resolutions up to 32 and a fixed one at 96. One at 256 goes through the demo, which checks its land count, and that its highest and deepest cells have a cause.
+- The grid, and that sampling finds the nearest cell.
+- How boundaries are classified, when each was first and last seen, and that its lines have the first plate on their left.
+- Where mountains rise, how they wear down, and that 1,000 m makes a range or a trench.
+- That coastlines are closed, follow sea level and have the land on their left.
+- That the same random numbers give the same cells, plates, boundaries, features and coastlines, whether or not you watch the steps.
+- The plates' speeds, the cells' ages, and how much continent there is at first.
