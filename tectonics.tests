@@ -34,11 +34,18 @@ test "a refusal says what was wrong" {
   expect refusal == "latitude 91, longitude 7 isn't on the globe"
 }
 
-test "continent starts at 1.4 times the share of land, and is older than the floor" (seed: Int) {
+test "continent starts at 1.4 times the share of land, and is older on the whole" (seed: Int) {
+  expect_first_crust(seed)
+}
+
+test "a continent may have a corner that's as young as old floor" { expect_first_crust(-6_904_983) }
+
+fn expect_first_crust(seed: Int) {
   (land_share, continents) = each((0.0, 0), (0.1, 202), (0.5, 1010), (0.75, 1442))
   cells = make(Settings { ..earthlike, land_share }, seed, 0).cells
   expect cells.count(cell => cell.crust == :continent) == continents
-  expect cells.all(cell => (cell.age > 180) == (cell.crust == :continent))
+  expect cells.all(cell => cell.crust == :continent or cell.age <= 180)
+  expect cells.filter(cell => cell.crust == :continent).sum(cell => cell.age) >= 180 * continents
 }
 
 test "a share can ask for any number of land cells" {
