@@ -66,3 +66,15 @@ test "a border is in one stretch, wherever its plate's outline begins" {
   borders = survey(grid, still, owners).map(stretch => stretch.meeting.plates)
   expect borders.sorted() == [(0, 1), (0, 2), (1, 2)]
 }
+
+test "a plate that's inside another collides in front and parts behind" {
+  grid = Grid.new(16)
+  island = grid.nearest(point_at(0.0, 0.0))
+  owners = List.filled_by(grid.size(), cell => Int(cell != island))
+  eastward = [40.0, 0.0].map(speed => plates.turning_about(point_at(90.0, 0.0), speed))
+  for contact in survey(grid, eastward, owners).flat_map(stretch => stretch.contacts) {
+    east = (grid.centers[contact.edge.outside] - grid.centers[island]).normalize_or_zero().y
+    if east > 0.45 { expect contact.meeting.motion == :colliding }
+    if east < -0.45 { expect contact.meeting.motion == :parting }
+  }
+}
