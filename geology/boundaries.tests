@@ -78,3 +78,39 @@ test "a plate that's inside another collides in front and parts behind" {
     if east < -0.45 { expect contact.meeting.motion == :parting }
   }
 }
+
+type Radius = Int where 0 <= it <= 6
+
+test "the boundary of a round plate inside another faces outward" (radius: Radius, seed: Int) {
+  expect_facing_outward(radius, 1, seed)
+}
+
+test "the boundary of a lone cell faces outward, whichever plates are around it" (seed: Int) {
+  expect_facing_outward(0, each(2, 3), seed)
+}
+
+// A round plate, which may have any number, moves among others that stand still.
+fn expect_facing_outward(radius: Radius, others: Int, seed: Int) {
+  grid = Grid.new(12)
+  var rng = random.new(seed)
+  (round, middle) = (rng.below(others + 1), grid.centers[rng.below(grid.size())])
+  owners = grid.centers.map(center => {
+    is_inside = place.km_between(center, middle) < (F64(radius) + 0.5) * grid.spacing_km()
+    if is_inside { round } else { (round + 1 + rng.below(others)) % (others + 1) }
+  })
+
+  pole = on_globe(middle.cross(place.random_point(edit rng)))
+  var all_plates = List.filled(others + 1, plates.turning_about(pole, 0.0))
+  all_plates[round] = plates.turning_about(pole, 40.0)
+  for contact in survey(grid, all_plates, owners).flat_map(stretch => stretch.contacts) {
+    Edge { inside, outside } = contact.edge
+    if owners[inside] != round and owners[outside] != round { continue }
+    spot = on_globe(grid.centers[inside] + grid.centers[outside])
+    heading = on_globe(velocity(all_plates[round], spot))
+    degrees_out = heading.dot(on_globe(middle.cross(spot).cross(spot))).asin().to_degrees()
+
+    // Cells only make a rough circle, so this leaves 40 degrees to spare.
+    if degrees_out.abs() > 40.0 { expect (contact.closing > 0.0) == (degrees_out > 0.0) }
+    if degrees_out.abs() > 60.0 { expect contact.meeting.motion != :sliding }
+  }
+}
