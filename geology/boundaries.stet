@@ -47,7 +47,8 @@ pub fn survey(grid: Grid, all_plates: [Plate], owners: [Int]) -> List<Stretch> {
     for border in edges.chunks_by(edge => owners[edge.outside]) {
       (plate, other) = (owners[border[0].inside], owners[border[0].outside])
       if plate > other { continue }  // The other plate's outline has this border too.
-      contacts = contacts_along(grid, border, all_plates, plate, other)
+      is_loop = border.size == outline.size
+      contacts = contacts_along(grid, border, is_loop, all_plates, plate, other)
       for run in contacts.chunks_by(contact => contact.meeting) {
         stretches.push(Stretch { meeting: run[0].meeting, contacts: run })
       }
@@ -60,16 +61,17 @@ pub fn survey(grid: Grid, all_plates: [Plate], owners: [Int]) -> List<Stretch> {
 fn contacts_along(
   grid: Grid,
   border: [Edge],
+  is_loop: Bool,
   all_plates: [Plate],
   plate: Int,
   other: Int,
 ) -> List<Contact> {
-  window = max((smoothing_km / grid.spacing_km()).to_int_clamped(), least_smoothing_edges)
+  window = smoothing_edges(grid, border)
   List.filled_by(border.size, at => {
     edge = border[at]
     middle = on_globe(grid.centers[edge.inside] + grid.centers[edge.outside])
     passing = velocity(all_plates[plate], middle) - velocity(all_plates[other], middle)
-    closing = passing.dot(outward(grid, border, at, window))
+    closing = passing.dot(outward(grid, border, is_loop, at, window))
     Contact {
       edge,
       meeting: meeting_of(plate, other, classify(closing, passing.length())),
@@ -78,11 +80,19 @@ fn contacts_along(
   })
 }
 
+// A short border may curl right around a small plate, so this stops short of its far side.
+fn smoothing_edges(grid: Grid, border: [Edge]) -> Int {
+  usual = max((smoothing_km / grid.spacing_km()).to_int_clamped(), least_smoothing_edges)
+  (border.size / 2 - 1).clamp(1, usual)
+}
+
 // Returns the direction straight across a border. Nearer edges count for more.
-fn outward(grid: Grid, border: [Edge], at: Int, window: Int) -> Vector {
+fn outward(grid: Grid, border: [Edge], is_loop: Bool, at: Int, window: Int) -> Vector {
   var sum = vec3(0.0, 0.0, 0.0)
-  for near in max(at - window, 0)..min(at + window + 1, border.size) {
-    across = grid.centers[border[near].outside] - grid.centers[border[near].inside]
+  for near in at - window..=at + window {
+    if not is_loop and not 0 <= near < border.size { continue }
+    edge = border[near.floor_mod(border.size)]
+    across = grid.centers[edge.outside] - grid.centers[edge.inside]
     sum += across * F64(window + 1 - (near - at).abs())
   }
 
