@@ -128,3 +128,35 @@ test "a plate carries on what stayed on top, and what came to no cell" (drawn: D
     expect world.sheets == expected
   }
 }
+
+// Plate 1 is the southern half of the globe, with a strip of continent all along its edge. The rest
+// is floor, so any of plate 0 that got past the strip would stay on top.
+fn expect_strip_holds(resolution: Int, cells_wide: F64, both: [Plate], steps: Size) {
+  grid = Grid.new(resolution)
+  far_shore = -cells_wide * grid.spacing_km() / place.radius_km
+  owners = grid.centers.map(center => Int(center.z < 0.0))
+  first_crust = grid.centers.map(center => {
+    Crust { kind: if far_shore < center.z < 0.0 { :continent } else { :ocean }, formed: -100 }
+  })
+
+  var world = Drift.new(grid, both, owners, first_crust)
+  for _ in 0..steps {
+    world.step()
+    turn = plates.rotation(both[1], world.time)
+    for piece in world.surface.filter(each_one => each_one.plate == 0) {
+      expect world.grid.centers[sheet.home_of(world.grid, turn, piece.cell)].z > far_shore
+    }
+  }
+}
+
+fn head_on() -> List<Plate> {
+  [0.0, 180.0].map(longitude => plates.turning_about(point_at(0.0, longitude), 50.0))
+}
+
+test "floor doesn't jump over a continent that's narrower than a step" {
+  expect_strip_holds(96, 2.0, head_on(), 1)
+}
+
+test "floor that's between the cells' centers doesn't slip under a continent" {
+  expect_strip_holds(24, 2.0, head_on(), 40)
+}
