@@ -160,3 +160,14 @@ test "floor doesn't jump over a continent that's narrower than a step" {
 test "floor that's between the cells' centers doesn't slip under a continent" {
   expect_strip_holds(24, 2.0, head_on(), 40)
 }
+
+// Hurrying the plates moves them as many cells in a step as they'd go on a much finer grid.
+test "no floor gets past a continent, however the plates move" (seed: Int) {
+  (hurry, steps) = each((1.0, 40), (20.0, 5))
+  var rng = random.new(seed)
+  both = List.filled_by(2, _ => {
+    plates.turning_about(place.random_point(edit rng), hurry * 50.0 * rng.float())
+  })
+
+  expect_strip_holds(6 + rng.below(9), 1.5 + rng.float(), both, steps)
+}
