@@ -7,6 +7,7 @@ import ./gaps
 import ./history { History }
 import ./margins { Margins }
 import ./mountains
+import ./overrun
 import ./plates { Plate }
 import ./sheet { Sheet }
 
@@ -61,6 +62,8 @@ pub fn Drift.new(
 
 // Turns every plate a little further.
 pub fn Drift.step(edit self) {
+  spec ridden_over = (old self).overrun_floor()
+
   claim identical(@plates, old @plates) and identical(@grid, old @grid)
 
   // Wherever a plate brings a continent, that cell is continent afterward, whatever else came
@@ -84,11 +87,12 @@ pub fn Drift.step(edit self) {
         == any piece in @surface { piece.is_kept_at(came.plate, home) }
   }
 
-  // A plate gains nothing but new floor, so what's gone never comes back.
+  // A plate gains nothing but new floor, so what's gone never comes back. Floor that a continent
+  // rode over is gone.
   claim every plate in 0..@sheets.size {
     every home: Int {
       if @sheets[plate].get(home) is some(now) {
-        if (old @sheets)[plate].get(home) is some(before) {
+        if (old @sheets)[plate].get(home) is some(before) and not ridden_over.has((plate, home)) {
           now.is_like(before)
         } else {
           now.is_new_floor(@time)
@@ -97,19 +101,22 @@ pub fn Drift.step(edit self) {
     }
   }
 
-  // A plate only loses crust that came to a cell, and only loses continent to another continent.
+  // Apart from that floor, a plate only loses crust that came to a cell. It only loses continent to
+  // another continent.
   claim every plate in 0..@sheets.size {
     every home: Int {
       if (old @sheets)[plate].get(home) is some(before) and not @sheets[plate].has(home) {
-        any came in (old self).arrivals() {
-          came.is_kept_at(plate, home)
-            and (before.kind == :ocean or crust.has_rival(came, (old self).arrivals()))
-        }
+        (before.kind == :ocean and ridden_over.has((plate, home)))
+          or any came in (old self).arrivals() {
+            came.is_kept_at(plate, home)
+              and (before.kind == :ocean or crust.has_rival(came, (old self).arrivals()))
+          }
       }
     }
   }
 
-  settled = crust.settle(@grid.size(), @arrivals())
+  @sink_overrun_floor()
+  settled = crust.settle(@grid.size(), @lay_sheets())
   @time += step_length
   gaps.resurface(@grid, edit @surface, settled.top, @plates.size)
   @make_new_floor(settled.top)
@@ -120,6 +127,19 @@ pub fn Drift.step(edit self) {
 
 // Returns the crust that each plate will bring to each cell in the next step.
 pub fn Drift.arrivals(self) -> List<Piece> {
+  var next = copy self
+  next.sink_overrun_floor()
+  next.lay_sheets()
+}
+
+// Returns the plate and the home of all floor that a continent will ride over in the next step.
+fn Drift.overrun_floor(self) -> Set<(Int, Int)> {
+  overrun.find(@grid, @sheets, @plates, @time, @time + step_length)
+}
+
+fn Drift.sink_overrun_floor(edit self) { sheet.remove_all(edit @sheets, @overrun_floor()) }
+
+fn Drift.lay_sheets(self) -> List<Piece> {
   turns = @plates.map(plate => plates.rotation(plate, @time + step_length))
   sheet.lay_all(@grid, @sheets, turns)
 }

@@ -114,10 +114,11 @@ test "crust that sank never comes up again" {
   }
 }
 
-test "a plate carries on what stayed on top, and what came to no cell" (drawn: Drawn) {
+test "a plate carries on what stayed on top, and what met no cell or continent" (drawn: Drawn) {
   var world = drawn.start()
   for _ in 0..12 {
     var expected = copy world.sheets
+    for (plate, home) in world.overrun_floor() { _ = expected[plate].swap_remove(home) }
     arrivals = world.arrivals()
     world.step()
     for piece in arrivals { _ = expected[piece.plate].swap_remove(try piece.home) }

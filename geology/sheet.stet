@@ -41,3 +41,30 @@ pub fn lay_all(grid: Grid, sheets: [Sheet], turns: [Mat3<F64>]) -> List<Piece> {
 
   pieces
 }
+
+// `lost` has the plate and the home of each piece of crust.
+pub fn remove_all(edit sheets: [Sheet], lost: Set<(Int, Int)>) {
+  claim every plate in 0..sheets.size {
+    every home: Int {
+      if lost.has((plate, home)) {
+        not sheets[plate].has(home)
+      } else {
+        identical(sheets[plate].get(home), (old sheets)[plate].get(home))
+      }
+    }
+  }
+
+  for crust in lost {
+    invariant every plate in 0..sheets.size {
+      every home: Int {
+        if lost.has((plate, home)) and not _rest.has((plate, home)) {
+          not sheets[plate].has(home)
+        } else {
+          identical(sheets[plate].get(home), (old sheets)[plate].get(home))
+        }
+      }
+    }
+
+    _ = sheets[crust.0].swap_remove(crust.1)
+  }
+}
