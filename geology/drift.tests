@@ -172,3 +172,21 @@ test "no floor gets past a continent, however the plates move" (seed: Int) {
 
   expect_strip_holds(6 + rng.below(9), 1.5 + rng.float(), both, steps)
 }
+
+test "a narrow continent leaves new floor wherever it has been" {
+  grid = Grid.new(96)
+  cell_wide = grid.spacing_km() / place.radius_km
+  owners = grid.centers.map(center => Int(center.z.abs() < cell_wide / 2.0))
+  first_crust =
+    owners.map(plate => Crust { kind: if plate == 1 { :continent } else { :ocean }, formed: -100 })
+
+  // At longitude 90, this ring goes two and a half cells north.
+  both = [0.0, 100.0].map(speed => plates.turning_about(point_at(0.0, 0.0), speed))
+  var world = Drift.new(grid, both, owners, first_crust)
+  world.step()
+  for cell, center in world.grid.centers {
+    if center.y > 0.99 and 0.0 < center.z < 1.2 * cell_wide {
+      expect world.surface[cell].crust.kind == :ocean and world.surface[cell].crust.formed == 2
+    }
+  }
+}
