@@ -190,3 +190,15 @@ test "a narrow continent leaves new floor wherever it has been" {
     }
   }
 }
+
+test "the floor that a step makes agrees with the boundaries that it reports" (drawn: Drawn) {
+  var world = drawn.start()
+  for _ in 0..12 {
+    world.step()
+    for cell, piece in world.surface {
+      motion = world.margins.at(cell)?.contact.meeting.motion
+      if motion == :colliding { expect piece.crust.formed < world.time }
+      if motion == :parting and world.margins.at(cell)?.km == 0.0 { expect piece.home is not none }
+    }
+  }
+}
