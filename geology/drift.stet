@@ -73,11 +73,11 @@ pub fn Drift.step(edit self) {
   }
 
   // Each cell has crust that a plate brought there, or a patch, or else new floor. That only forms
-  // where the nearest boundary was opening.
+  // where the nearest boundary is opening.
   claim every cell, piece in @surface {
     piece.home is none
       or (any came in (old self).arrivals() { piece.is_like(came) })
-      or (piece.crust.is_new_floor(@time) and (old @margins).is_opening(cell))
+      or (piece.crust.is_new_floor(@time) and @margins.is_opening(cell))
   }
 
   // Crust that came to a cell is carried on just if it's on top somewhere, so what sank is gone.
@@ -119,8 +119,8 @@ pub fn Drift.step(edit self) {
   settled = crust.settle(@grid.size(), @lay_sheets())
   @time += step_length
   gaps.resurface(@grid, edit @surface, settled.top, @plates.size)
-  @make_new_floor(settled.top)
   @survey()
+  @make_new_floor(settled.top)
   @raise_mountains()
   store(edit @sheets, @surface, settled.sunk)
 }
@@ -144,7 +144,7 @@ fn Drift.lay_sheets(self) -> List<Piece> {
   sheet.lay_all(@grid, @sheets, turns)
 }
 
-// A gap only gets new floor if it's between plates that were moving apart. The rest stay patched.
+// A gap only gets new floor if it's between plates that are moving apart. The rest stay patched.
 fn Drift.make_new_floor(edit self, top: [Piece?]) {
   proved require gaps.shows(@surface, top)
   claim gaps.shows(@surface, top)

@@ -79,10 +79,9 @@ test "plates that mostly slide make floor on the side where they move apart" {
   expect floor.count(piece => world.grid.centers[piece.cell].y > 0.0) > floor.size * 3 / 4
 }
 
-test "a gap gets new floor just if it's between plates that were moving apart" (drawn: Drawn) {
+test "a gap gets new floor just if it's between plates that are moving apart" (drawn: Drawn) {
   var world = drawn.start()
   for step in 1..=12 {
-    before = world
     covered = Set.of(world.arrivals().map(piece => piece.cell))
     world.step()
     for (is_covered, gap) in regions.groups(world.grid, cell => some(covered.has(cell))) {
@@ -91,7 +90,7 @@ test "a gap gets new floor just if it's between plates that were moving apart" (
       sides = Set.of((gap + rim).map(cell => world.surface[cell].plate))
       for cell in gap {
         piece = world.surface[cell]
-        is_rift = sides.size > 1 and (before.margins.at(cell)?.contact.closing else 0.0) < 0.0
+        is_rift = sides.size > 1 and (world.margins.at(cell)?.contact.closing else 0.0) < 0.0
         expect (piece.home is not none) == is_rift
         if is_rift {
           expect piece.crust.kind == :ocean and piece.crust.formed == 2 * step
