@@ -201,3 +201,13 @@ test "the floor that a step makes agrees with the boundaries that it reports" (d
     }
   }
 }
+
+test "a continent that stands still doesn't flicker out over the floor that sinks under it" {
+  var world = worlds.tipping(:ocean, :continent, 0)
+  for _ in 0..20 {
+    world.step()
+    for cell, center in world.grid.centers {
+      if center.y < -0.5 and center.z >= 0.02 { expect world.surface[cell].crust.kind == :ocean }
+    }
+  }
+}
