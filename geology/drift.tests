@@ -211,3 +211,23 @@ test "a continent that stands still doesn't flicker out over the floor that sink
     }
   }
 }
+
+test "a collision only turns floor into continent where a plate brings one" (drawn: Drawn) {
+  var world = drawn.start()
+  for _ in 0..12 {
+    before = world
+    world.step()
+    for cell, piece in world.surface {
+      was_colliding = before.margins.at(cell)?.contact.meeting.motion == :colliding
+      is_coast = world.grid.neighbors(cell).any(other => {
+        world.surface[other].crust.kind == :ocean
+          and world.surface[other].crust.formed < world.time
+          and world.surface[other].home is not none
+      })
+
+      if was_colliding and is_coast and piece.crust.kind == :continent {
+        expect piece.home is not none
+      }
+    }
+  }
+}
