@@ -118,7 +118,7 @@ pub fn Drift.step(edit self) {
   @sink_overrun_floor()
   settled = crust.settle(@grid.size(), @lay_sheets())
   @time += step_length
-  gaps.resurface(@grid, edit @surface, settled.top, @plates.size)
+  gaps.resurface(@grid, edit @surface, settled.top, @plates.size, @margins)
   @survey()
   @make_new_floor(settled.top)
   @raise_mountains()
@@ -159,7 +159,7 @@ fn Drift.make_new_floor(edit self, top: [Piece?]) {
   between_plates = Set.of(gaps.between_plates(@grid, @surface))
   for cell, held in top {
     if held is not none or not between_plates.has(cell) { continue }
-    if @margins.at(cell) is some(margin) and margin.contact.closing < 0.0 {
+    if @margins.opens_at(cell) {
       plate = @surface[cell].plate
       home = sheet.home_of(@grid, plates.rotation(@plates[plate], @time), cell)
 

@@ -4,9 +4,17 @@
 import ../sphere/grid { Grid }
 import ../sphere/regions
 import ./crust { Piece }
+import ./margins { Margins }
 
 // Lays the pieces in `top` on the surface, and patches each gap between them from its nearest side.
-pub fn resurface(grid: Grid, edit surface: [Piece], top: [Piece?], plate_count: Int) {
+// `margins` are from before the plates moved.
+pub fn resurface(
+  grid: Grid,
+  edit surface: [Piece],
+  top: [Piece?],
+  plate_count: Int,
+  margins: Margins,
+) {
   proved require has_one_plate_each(surface, plate_count) and top.size == surface.size
   proved require every cell, held in top {
     if held is some(piece) { piece.cell == cell and 0 <= piece.plate < plate_count }
@@ -30,7 +38,7 @@ pub fn resurface(grid: Grid, edit surface: [Piece], top: [Piece?], plate_count: 
   loop {
     invariant every gap in gaps { 0 <= gap < top.size and top[gap] is none }
 
-    donors = gaps.map(cell => donor_for(grid, surface, is_filled, cell))
+    donors = gaps.map(cell => donor_for(grid, surface, is_filled, cell, margins.opens_at(cell)))
     if donors.all(donor => donor is none) { return }
     for at, cell in gaps {
       donor = donors[at] else continue
@@ -42,10 +50,14 @@ pub fn resurface(grid: Grid, edit surface: [Piece], top: [Piece?], plate_count: 
   }
 }
 
-// Takes the oldest neighbor, so that the two sides of a narrow rift grow by turns.
-fn donor_for(grid: Grid, surface: [Piece], is_filled: [Bool], cell: Int) -> u32? {
+// Takes the oldest neighbor, so that the two sides of a narrow rift grow by turns. A crack takes
+// floor if it can, or a coast would flicker out over the floor that sinks under it.
+fn donor_for(grid: Grid, surface: [Piece], is_filled: [Bool], cell: Int, is_rift: Bool) -> u32? {
   filled = grid.neighbors(cell).filter(other => is_filled[other])
-  filled.min_by(other => surface[other].crust.formed)
+  filled.min_by(other => {
+    crust = surface[other].crust
+    (not is_rift and crust.kind == :continent, crust.formed)
+  })
 }
 
 // Returns the patched cells whose gap lies between plates, and not inside one.

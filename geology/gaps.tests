@@ -13,7 +13,7 @@ test "a wide rift is shared between its sides, and a crack stays with its plate"
   })
 
   var surface = List.filled_by(grid.size(), cell => floor_of(2, cell))
-  resurface(grid, edit surface, top, 3)
+  resurface(grid, edit surface, top, 3, Margins.new(grid, List.filled(grid.size(), 2), []))
   rift = Set.of(between_plates(grid, surface))
   for cell, piece in surface {
     z = grid.centers[cell].z

@@ -36,6 +36,10 @@ pub fn Margins.at(self, cell: Int) -> Margin? {
   Margin { contact: @contacts[reach.source], km: reach.distance }
 }
 
+pub fn Margins.opens_at(self, cell: Int) -> Bool {
+  @at(cell) is some(margin) and margin.contact.closing < 0.0
+}
+
 pub spec fn Margins.is_opening(self, cell: Int) -> Bool {
   0 <= cell < @reached.size
     and @reached[cell] is some(reach)
