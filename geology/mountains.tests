@@ -1,5 +1,8 @@
+import ../sphere/grid { Grid }
 import ../sphere/place { point_at }
+import ./crust { Crust }
 import ./drift { Drift }
+import ./plates
 import ./worlds
 
 fn uplift_at(world: Drift, latitude: F64, longitude: F64) -> F64 {
@@ -49,4 +52,14 @@ test "a range's cause is the hardest push, allowing for erosion since" (pushes: 
     if push is some(height) { left_of.push((step, F64(height))) }
     expect uplift?.against == left_of.max_by(each_one => each_one.1)?.0
   }
+}
+
+test "all of a range halves twice in 92 million years, while its plate carries it" {
+  grid = Grid.new(8)
+  ranges =
+    List.filled(grid.size(), Crust { kind: :continent, formed: 0, uplift: push_of(4000.0, 1) })
+  plate = plates.turning_about(point_at(20.0, 10.0), 50.0)
+  var world = Drift.new(grid, [plate], List.filled(grid.size(), 0), ranges)
+  for _ in 0..46 { world.step() }
+  for piece in world.surface { expect 950.0 < (try piece.crust.uplift).height < 1000.0 }
 }
