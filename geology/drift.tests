@@ -231,3 +231,23 @@ test "a collision only turns floor into continent where a plate brings one" (dra
     }
   }
 }
+
+test "all the crust that a plate carries wears down, unless a collision pushes it" (drawn: Drawn) {
+  var world = drawn.start()
+  for _ in 0..12 {
+    before = copy world.sheets
+    world.step()
+    pushed = Set.of(world.surface.filter_map(piece => {
+      is_pushed = world.margins.at(piece.cell)?.contact.meeting.motion == :colliding
+      if is_pushed { some((piece.plate, try piece.home)) } else { none }
+    }))
+
+    for plate, carried in world.sheets {
+      for home, now in carried {
+        if now.formed == world.time or pushed.has((plate, home)) { continue }
+        height = (try before[plate].get(home)).uplift?.height else 0.0
+        expect (now.uplift?.height else 0.0).is_near(0.97 * height, 1e-9)
+      }
+    }
+  }
+}
