@@ -122,6 +122,7 @@ pub fn Drift.step(edit self) {
   @survey()
   @make_new_floor(settled.top)
   @raise_mountains()
+  erode(edit @sheets)
   store(edit @sheets, @surface, settled.sunk)
 }
 
@@ -189,6 +190,23 @@ fn Drift.raise_mountains(edit self) {
     }
 
     @surface[cell].crust.uplift = mountains.after_step(@surface[cell].crust.uplift, push)
+  }
+}
+
+// This is for the crust that covers no cell's center. `store` then replaces the rest.
+fn erode(edit sheets: [Sheet]) {
+  claim every plate in 0..sheets.size {
+    every home: Int {
+      if (old sheets)[plate].get(home) is some(before) {
+        sheets[plate].get(home) is some(now) and now.is_like(before)
+      } else {
+        not sheets[plate].has(home)
+      }
+    }
+  }
+
+  for edit carried in sheets {
+    for _, edit held in carried { held.uplift = mountains.after_step(held.uplift, none) }
   }
 }
 

@@ -117,6 +117,10 @@ test "a plate carries on what stayed on top, and what met no cell or continent" 
   var world = drawn.start()
   for _ in 0..12 {
     var expected = copy world.sheets
+    for edit carried in expected {
+      for _, edit held in carried { held.uplift = mountains.after_step(held.uplift, none) }
+    }
+
     for (plate, home) in world.overrun_floor() { _ = expected[plate].swap_remove(home) }
     arrivals = world.arrivals()
     world.step()
