@@ -114,6 +114,7 @@ pub fn Simulation.new(settings: Settings, edit rng: random.Rng) -> Simulation
 
 // Moves the plates on by two million years.
 pub fn Simulation.step(edit self) {
+  claim Drift.step.calls.size == 1 and @drift.time == old @drift.time + 2
   claim @land_count == old @land_count
   claim @cell_count() == (old self).cell_count() and @plate_count() == (old self).plate_count()
 
@@ -123,6 +124,7 @@ pub fn Simulation.step(edit self) {
 // Maps the planet as it is now. The simulation can go on afterward.
 pub fn Simulation.planet(self) -> Planet {
   claim result.cells.count(cell => cell.is_land()) == @land_count
+  claim identical(result, planet.map_of(@drift, @texture, @land_count))
   claim result.ground == relief.heights(@drift, @texture)
   claim result.cells.size == @cell_count()
   claim every number, cell in result.cells { cell.plate == @plate_of(number) }

@@ -79,6 +79,10 @@ pub spec fn Piece.is_like(self, other: Piece) -> Bool {
     and @crust.is_like(other.crust)
 }
 
+pub spec fn Piece.looks_like(self, other: Piece) -> Bool {
+  @plate == other.plate and @crust.is_like(other.crust)
+}
+
 pub spec fn Piece.is_kept_at(self, plate: Int, home: Int) -> Bool {
   @plate == plate and @home == some(home)
 }

@@ -65,6 +65,7 @@ pub fn Drift.step(edit self) {
   spec ridden_over = (old self).overrun_floor()
 
   claim identical(@plates, old @plates) and identical(@grid, old @grid)
+  claim @time == old @time + 2
 
   // Wherever a plate brings a continent, that cell is continent afterward, whatever else came
   // there.
@@ -78,6 +79,13 @@ pub fn Drift.step(edit self) {
     piece.home is none
       or (any came in (old self).arrivals() { piece.is_like(came) })
       or (piece.crust.is_new_floor(@time) and @margins.is_opening(cell))
+  }
+
+  // A patch is only a copy of crust that its plate brought somewhere, or had on that cell before.
+  claim every cell, piece in @surface {
+    piece.home is not none
+      or piece.looks_like((old @surface)[cell])
+      or any came in (old self).arrivals() { piece.looks_like(came) }
   }
 
   // Crust that came to a cell is carried on just if it's on top somewhere, so what sank is gone.

@@ -22,9 +22,16 @@ pub fn resurface(
 
   claim has_one_plate_each(surface, plate_count) and shows(surface, top)
   claim every cell, held in top { held is not none or surface[cell].home is none }
+  claim every cell, piece in surface {
+    piece.looks_like((old surface)[cell]) or is_copied_from(piece, top)
+  }
 
   var gaps = List<Int>()
   for cell, held in top {
+    invariant every spot, piece in surface {
+      top[spot] is not none or piece.looks_like((old surface)[spot])
+    }
+
     if held is some(piece) {
       surface[cell] = piece
     } else {
@@ -37,10 +44,29 @@ pub fn resurface(
   var is_filled = top.map(held => held is not none)
   loop {
     invariant every gap in gaps { 0 <= gap < top.size and top[gap] is none }
+    invariant every cell, piece in surface {
+      if is_filled[cell] {
+        is_copied_from(piece, top)
+      } else {
+        piece.looks_like((old surface)[cell])
+      }
+    }
 
     donors = gaps.map(cell => donor_for(grid, surface, is_filled, cell, margins.opens_at(cell)))
     if donors.all(donor => donor is none) { return }
     for at, cell in gaps {
+      invariant every spot, piece in surface {
+        if is_filled[spot] {
+          is_copied_from(piece, top)
+        } else {
+          piece.looks_like((old surface)[spot])
+        }
+      }
+
+      invariant every chosen in donors {
+        if chosen is some(donor) { donor < is_filled.size and is_filled[donor] }
+      }
+
       donor = donors[at] else continue
       surface[cell] = Piece { ..surface[donor], cell, home: none }
       is_filled[cell] = true
@@ -53,6 +79,8 @@ pub fn resurface(
 // Takes the oldest neighbor, so that the two sides of a narrow rift grow by turns. A crack takes
 // floor if it can, or a coast would flicker out over the floor that sinks under it.
 fn donor_for(grid: Grid, surface: [Piece], is_filled: [Bool], cell: Int, is_rift: Bool) -> u32? {
+  claim if result is some(donor) { donor < is_filled.size and is_filled[donor] }
+
   filled = grid.neighbors(cell).filter(other => is_filled[other])
   filled.min_by(other => {
     crust = surface[other].crust
@@ -86,4 +114,8 @@ pub spec fn shows(surface: [Piece], top: [Piece?]) -> Bool {
   top.size <= surface.size and every cell, held in top {
     if held is some(piece) { identical(surface[cell], piece) }
   }
+}
+
+pub spec fn is_copied_from(piece: Piece, top: [Piece?]) -> Bool {
+  any held in top { held is some(donor) and piece.looks_like(donor) }
 }

@@ -76,7 +76,9 @@ pub fn map_of(world: Drift, texture: Texture, land_count: Size) -> Planet {
   claim result.ground == relief.heights(world, texture)
   claim every number, cell in result.cells {
     piece = world.surface[number]
-    cell.plate == piece.plate and cell.crust == piece.crust.kind
+    cell.plate == piece.plate
+      and cell.crust == piece.crust.kind
+      and cell.age == world.time - piece.crust.formed
   }
 
   // The collision that a feature names is the one that made it.
