@@ -8,6 +8,12 @@ import ../sphere/place { Vector, km_between }
 import ./plates { Plate }
 import ./sheet { Sheet }
 
+// Only floor that starts within `km` of `center` can meet this plate's continent.
+data Threat { plate: Int, center: Vector, km: F64 }
+
+// Cells that aren't neighbors are at least this far apart, divided by the resolution.
+const least_side_km = 2600.0
+
 // Returns the plate and the home of all floor that passes under a continent between these times.
 pub fn find(
   grid: Grid,
@@ -22,17 +28,25 @@ pub fn find(
 
   before = all_plates.map(plate => plates.rotation(plate, start))
   after = all_plates.map(plate => plates.rotation(plate, end))
-  zones = zones_for(grid, all_plates, end - start)
-  nearby = continents_near(zones, grid, sheets, before)
+  fastest = all_plates.map(plate => plate.speed()).max() else panic("there's a plate")
+  reach_km = 2.0 * fastest * F64(end - start) + grid.spacing_km()
+
+  // Zones are so large that crust only meets crust from its own zone or the next.
+  zones = Grid.new(max((least_side_km / reach_km).to_int_clamped(), 1))
+  threats = threats_by_zone(zones, grid, sheets, before, reach_km)
   var found = Set<(Int, Int)>()
   for plate, sheet in sheets {
     for home, crust in sheet {
       if crust.kind != :ocean { continue }
       (from, to) = (before[plate].apply(grid.centers[home]), after[plate].apply(grid.centers[home]))
-      for other in nearby[zones.nearest(from)] {
-        if other == plate { continue }
+      for threat in threats[zones.nearest(from)] {
+        other = threat.plate
+        if other == plate or km_between(from, threat.center) > threat.km { continue }
         (first, last) = (before[other].transpose().apply(from), after[other].transpose().apply(to))
-        if crosses_continent(grid, sheets[other], first, last) { found.add((plate, home)) }
+        if crosses_continent(grid, sheets[other], first, last) {
+          found.add((plate, home))
+          break
+        }
       }
     }
   }
@@ -51,36 +65,27 @@ fn crosses_continent(grid: Grid, sheet: Sheet, from: Vector, to: Vector) -> Bool
   false
 }
 
-// Returns a grid so coarse that, in this time, crust only meets crust from its own zone or the
-// next.
-fn zones_for(grid: Grid, all_plates: [Plate], time: Int) -> Grid {
-  fastest = all_plates.map(plate => plate.speed()).max() else panic("there's a plate")
-  reach_km = 2.0 * fastest * F64(time) + grid.spacing_km()
-  Grid.new(max((least_side_km / reach_km).to_int_clamped(), 1))
-}
-
-// Cells that aren't neighbors are at least this far apart, divided by the resolution.
-const least_side_km = 2600.0
-
-// Returns the plates that have continent in each zone, or in one next to it.
-fn continents_near(
+// Lists the plates that have continent in each zone, or in one next to it.
+fn threats_by_zone(
   zones: Grid,
   grid: Grid,
   sheets: [Sheet],
   turns: [Mat3<F64>],
-) -> List<List<Int>> {
-  var nearby = List<List<Int>>.filled(zones.size(), [])
+  reach_km: F64,
+) -> List<List<Threat>> {
+  var threats = List<List<Threat>>.filled(zones.size(), [])
   for plate, sheet in sheets {
-    var held = Set<Int>()
-    for home, crust in sheet {
-      if crust.kind == :continent {
-        held.add(zones.nearest(turns[plate].apply(grid.centers[home])))
-      }
-    }
+    spots = sheet.filter_map((home, crust) => {
+      if crust.kind == :continent { some(turns[plate].apply(grid.centers[home])) } else { none }
+    })
 
+    radius_km = spots.map(spot => km_between(spots[0], spot)).max() else continue
+    var held = Set.of(spots.map(spot => zones.nearest(spot)))
     for zone in held.keys() { held.extend(zones.neighbors(zone).map(next => Int(next))) }
-    for zone in held { nearby[zone].push(plate) }
+    for zone in held {
+      threats[zone].push(Threat { plate, center: spots[0], km: radius_km + reach_km })
+    }
   }
 
-  nearby
+  threats
 }
