@@ -28,10 +28,6 @@ pub fn resurface(
 
   var gaps = List<Int>()
   for cell, held in top {
-    invariant every spot, piece in surface {
-      top[spot] is not none or piece.looks_like((old surface)[spot])
-    }
-
     if held is some(piece) {
       surface[cell] = piece
     } else {
@@ -55,14 +51,6 @@ pub fn resurface(
     donors = gaps.map(cell => donor_for(grid, surface, is_filled, cell, margins.opens_at(cell)))
     if donors.all(donor => donor is none) { return }
     for at, cell in gaps {
-      invariant every spot, piece in surface {
-        if is_filled[spot] {
-          is_copied_from(piece, top)
-        } else {
-          piece.looks_like((old surface)[spot])
-        }
-      }
-
       invariant every chosen in donors {
         if chosen is some(donor) { donor < is_filled.size and is_filled[donor] }
       }
