@@ -35,7 +35,7 @@ To see a planet, build the demo. It saves relief.bmp, ages.bmp and plates.bmp in
 | `height_at(latitude, longitude)` | A height that slopes evenly between cells, for drawing. Near a coast, its sign can differ from the cell's. |
 | `coastlines` | Closed lines where `height_at` is 0, with the land on their left. |
 | `features` | The ranges and trenches, each with its `cells` and the `boundary` that caused it. |
-| `boundaries` | Where two `plates` meet with one `motion`: colliding, parting or sliding. A range outlasts its collision, so past boundaries are listed too. `is_active()` tells them apart, and `lines` says where each last ran. |
+| `boundaries` | Where two `plates` meet with one `motion`: colliding, parting or sliding. A range outlasts its collision, so past boundaries are listed too. `is_active()` tells them apart, and `lines` says where each last ran, which may be far from an old range that it raised. |
 | `plates` | Each plate's `pole()`, and its `speed()` in km per million years. |
 
 Angles are in degrees, heights in meters and times in millions of years. `generate` fails with `InvalidSettings` if a setting is out of range. Longitudes wrap around, and sampling fails with `InvalidPlace` for a latitude beyond a pole or a number that isn't finite.
@@ -46,14 +46,16 @@ The globe has 10 × resolution² + 2 cells. The same random numbers give much th
 
 | Resolution | Cells | Apart | Time on one core | Memory |
 |-:|-:|-:|-:|-:|
-| 96 | 92,162 | 80 km | 1 s | 50 MB |
-| 256 | 655,362 | 30 km | 11 s | 300 MB |
-| 512 | 2,621,442 | 15 km | 53 s | 1 GB |
+| 96 | 92,162 | 80 km | 2 s | 50 MB |
+| 256 | 655,362 | 30 km | 18 s | 300 MB |
+| 512 | 2,621,442 | 15 km | 88 s | 1 GB |
+
+Those are for 12 plates. At resolution 96, a thousand plates take 6 s, and one for each cell takes 13 s and 600 MB.
 
 ## What's proved
 - **Plates.** After every step, each cell belongs to exactly one plate, and it's one of those that you asked for. The map shows that same plate.
-- **Sinking.** Where plates bring both ocean and continent to a cell, it's continent after the step. Crust that came to a cell and is left on top of none is gone from its plate. A plate only loses continent where another brings continent to the same cell, and it gains nothing but new floor. Working out which cells a turned plate covers is only tested.
-- **New floor.** It only appears on a cell whose nearest boundary was opening. Finding that boundary and its motion, and that rifts do get floor, are only tested.
+- **Sinking.** Where plates bring both ocean and continent to a cell, it's continent after the step. Crust that came to a cell and is left on top of none is gone from its plate, and so is floor that a continent was found to ride over on the way. A plate only loses continent where another brings continent to the same cell, and it gains nothing but new floor. Working out which cells a turned plate covers, and which floor is ridden over, is only tested.
+- **New floor.** It only appears on a cell whose nearest boundary is opening. Any other gap shows a copy of crust that its plate already had, and a cell's age counts from when its crust formed. Finding that boundary and its motion, and that rifts do get floor, are only tested.
 - **Land.** The map has exactly `settings.land_count()` land cells, which is the share of 10 × resolution² + 2, rounded to the nearest. That a half rounds up is only tested. No cell's height is 0.
 - **The sea.** On every planet that you get, the land is the ground that stood highest before the sea was let in. Of cells that tied, those with lower numbers are dry. Working out those heights is only tested.
 - **Ranges and trenches.** Each names a colliding boundary of its own plate, and a trench is all ocean floor. The boundary's other plate is the one that the range's crust records as having pushed hardest, or the one that the trench was found to sink under. Keeping that record, and finding the ranges and trenches, are only tested.
@@ -72,6 +74,7 @@ Many indexes and sums are, and so are three things that the proofs rest on. A ca
 ## What's only tested
 All the rest, on drawn planets with resolutions up to 32 and a fixed one at 96. One at 256 goes through the demo, which checks its land count, and that its highest and deepest cells have a cause.
 - The grid, and that sampling finds the nearest cell.
+- That no floor gets past a strip of continent that's at least a cell and a half wide.
 - How boundaries are classified, when each was first and last seen, and that its lines have the first plate on their left.
 - Where mountains rise, how they wear down, and that 1,000 m makes a range or a trench.
 - That coastlines are closed, follow sea level and have the land on their left.
