@@ -1,8 +1,6 @@
 # Notes
 
 ## Open questions
-- SPEC.md asks for "a share of land" and then "the requested number of land cells". That number is taken to be the share times the number of cells, rounded to the nearest, with a half rounded up.
-- SPEC.md doesn't say what happens where like meets like. The plate with the lower number keeps the cell. Of two ocean floors, the other sinks in a trench. Two continents make no trench, and both crumple. Like is only compared with like on the cells at the end of a step, so a speck of the losing plate sometimes slips past and comes up again. Following its path, as floor's is followed under a continent, would stop that but take longer.
 - SPEC.md asks for "the boundary that caused each range". A boundary is taken to be everywhere that two plates meet with one motion, and only its latest lines are kept. So if they now collide somewhere else, an old range names an active boundary that may be thousands of km away, as up to about one range in seven does. The alternative is to keep where each collision ran when it raised the range.
 
 ## Rules that must always hold
@@ -17,10 +15,11 @@
 ## Other rules
 - Every planet is the size of the Earth. The resolution can be up to 20,724, so that cells can be numbered in 32 bits, though memory runs out long before that.
 - Each plate keeps its axis and its speed, of 1.5 to 5 cm a year. It may be cut in pieces or sink altogether, and it keeps its number even with no cells. A tiny plate may fall between the cells for a while, and then show again.
+- Where like meets like, the plate with the lower number keeps the cell. Of two ocean floors, the other sinks in a trench. Two continents make no trench, and both crumple. A speck of the losing plate may slip past and come up again, and stopping that isn't worth more time.
 - A boundary is sliding if the plates pass within 20 degrees of parallel to it. Its direction is averaged over about 400 km or three edges each way, whichever is more, and is only rough where three plates meet. Only collisions make ranges and trenches. New floor forms wherever plates move apart, which a sliding boundary may do a little, as it does behind each jog in its line.
 - A gap that isn't a rift shows a copy of the crust beside it, for one step at a time. That's floor if there's any, unless the boundary was opening a step ago. So a few cells can show continent that no plate carries.
 - Continent starts at 1.4 times the share of land. Collisions use it up and nothing makes more, so with much land or many more than 40 steps, some of the land is dry ocean floor. That's flattened into lowlands, which never changes which cells are land.
 - A range is ground that collisions have raised by 1,000 m or more, even if it's under the sea, and a trench is ground pulled down by as much. Where a cell is both raised and pulled down, the difference counts. If several collisions raised a cell, its cause is the one that pushed hardest in a single step, allowing for erosion since.
 - A range halves in about 45 million years once its collision is over. A trench ends with its collision.
 - No cell's height is 0: land is at least 1 m high, and sea at least 1 m deep.
-- Land is counted in cells, which differ a little in area.
+- Land is counted in cells, which differ a little in area. Their number is the share of land times the number of cells, rounded to the nearest, with a half rounded up.
