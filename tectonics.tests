@@ -1,3 +1,5 @@
+import crc
+
 const earthlike = Settings { resolution: 12, plate_count: 10, land_share: 0.3 }
 
 fn start(settings: Settings, seed: Int) -> Simulation {
@@ -101,6 +103,42 @@ test "the same random numbers give the same planet, whether or not it's watched"
 
   other = make(earthlike, 6)
   expect other.cells != world.cells and other.plates != world.plates
+}
+
+// Users keep a seed in place of its planet, so a change to these numbers changes their maps.
+test "a seed gives the terrain that it always has" {
+  expect fingerprint(make(earthlike, 1)) == 1_482_680_613
+  expect fingerprint(make(Settings { resolution: 24, plate_count: 12, land_share: 0.3 }, 2))
+    == 3_668_745_837
+  expect fingerprint(make(Settings { resolution: 8, plate_count: 200, land_share: 0.8 }, 3, 90))
+    == 3_723_708_344
+}
+
+fn fingerprint(world: Planet) -> u32 {
+  var text = ""
+  for cell in world.cells {
+    text.add("{(cell.plate, cell.crust, cell.age, cell.height, cell.feature else -1)}")
+  }
+
+  for plate in world.plates {
+    text.add("{spelled([plate.pole()])} {plate.speed().to_fixed(4)}")
+  }
+
+  for boundary in world.boundaries {
+    text.add("{(boundary.plates, boundary.motion, boundary.first_seen, boundary.last_seen)}")
+    for line in boundary.lines { text.add(spelled(line)) }
+  }
+
+  for feature in world.features {
+    text.add("{(feature.kind, feature.boundary, feature.cells)}")
+  }
+
+  for line in world.coastlines { text.add(spelled(line)) }
+  crc.crc32(0, text)
+}
+
+fn spelled(line: [Place]) -> Text {
+  "{line.map(spot => (spot.latitude.to_fixed(4), spot.longitude.to_fixed(4)))}"
 }
 
 test "sampling a cell's center finds that cell and its height" {
