@@ -41,7 +41,7 @@ test "each edge between two plates is classified once" (seed: Int) {
   owners = List.filled_by(grid.size(), _ => rng.below(all_plates.size))
   for inside, plate in owners {
     for outside in grid.neighbors(inside) {
-      if plate < owners[outside] { unseen.add(Edge { inside, outside }) }
+      if plate < owners[outside] { unseen.add(Edge { inside: u32(inside), outside }) }
     }
   }
 

@@ -10,8 +10,9 @@ pub data Crust { kind: CrustKind, formed: Int, uplift: Uplift? = none }
 pub data Uplift { height: F64, against: Int, hardest_push: F64 }
 
 // The crust that a plate has over one cell. `home` is where the plate's sheet keeps it. A patch,
-// which only covers a crack until the next step, has none.
-pub data Piece { cell: Int, plate: Int, home: Int?, crust: Crust }
+// which only covers a crack until the next step, has none. A step holds three pieces for each
+// cell, which is much of its memory, so their numbers are narrow.
+pub data Piece { cell: u32, plate: u32, home: u32?, crust: Crust }
 
 // `top` has the piece that's left on each cell, if any came there.
 pub data Settled { top: List<Piece?>, sunk: List<Piece> }

@@ -1,5 +1,5 @@
 fn piece_of(plate: Int, kind: CrustKind, formed: Int, cell: Int = 0) -> Piece {
-  Piece { cell, plate, home: cell, crust: Crust { kind, formed } }
+  Piece { cell: u32(cell), plate: u32(plate), home: u32(cell), crust: Crust { kind, formed } }
 }
 
 test "even the newest floor sinks under the oldest continent" {

@@ -40,7 +40,7 @@ pub fn Drift.new(
   proved require every plate in owners { 0 <= plate < all_plates.size }
 
   surface = List.filled_by(grid.size(), cell => {
-    Piece { cell, plate: owners[cell], home: cell, crust: first_crust[cell] }
+    Piece { cell: u32(cell), plate: u32(owners[cell]), home: u32(cell), crust: first_crust[cell] }
   })
 
   var sheets = List<Sheet>.filled(all_plates.size, Map())
@@ -174,14 +174,14 @@ fn Drift.make_new_floor(edit self, top: [Piece?]) {
 
       // The proof that no continent is overwritten rests on this, since it can't see the geometry.
       if @sheets[plate].has(home) { panic("a plate has no crust over a gap") }
-      @surface[cell].home = home
+      @surface[cell].home = u32(home)
       @surface[cell].crust = Crust { kind: :ocean, formed: @time }
     }
   }
 }
 
 fn Drift.survey(edit self) {
-  owners = @surface.map(piece => piece.plate)
+  owners = @surface.map(piece => Int(piece.plate))
   stretches = boundaries.survey(@grid, @plates, owners)
   @history.record(@time, stretches)
   @margins = Margins.new(@grid, owners, stretches)

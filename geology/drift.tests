@@ -82,7 +82,7 @@ test "plates that mostly slide make floor on the side where they move apart" {
 test "a gap gets new floor just if it's between plates that are moving apart" (drawn: Drawn) {
   var world = drawn.start()
   for step in 1..=12 {
-    covered = Set.of(world.arrivals().map(piece => piece.cell))
+    covered = Set.of(world.arrivals().map(piece => Int(piece.cell)))
     world.step()
     for (is_covered, gap) in regions.groups(world.grid, cell => some(covered.has(cell))) {
       if is_covered { continue }
@@ -243,7 +243,7 @@ test "all the crust that a plate carries wears down, unless a collision pushes i
     world.step()
     pushed = Set.of(world.surface.filter_map(piece => {
       is_pushed = world.margins.at(piece.cell)?.contact.meeting.motion == :colliding
-      if is_pushed { some((piece.plate, try piece.home)) } else { none }
+      if is_pushed { some((Int(piece.plate), Int(try piece.home))) } else { none }
     }))
 
     for plate, carried in world.sheets {

@@ -56,7 +56,7 @@ pub fn resurface(
       }
 
       donor = donors[at] else continue
-      surface[cell] = Piece { ..surface[donor], cell, home: none }
+      surface[cell] = Piece { ..surface[donor], cell: u32(cell), home: none }
       is_filled[cell] = true
     }
 

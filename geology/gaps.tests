@@ -1,7 +1,12 @@
 import ./crust { Crust }
 
 fn floor_of(plate: Int, cell: Int) -> Piece {
-  Piece { cell, plate, home: cell, crust: Crust { kind: :ocean, formed: -plate } }
+  Piece {
+    cell: u32(cell),
+    plate: u32(plate),
+    home: u32(cell),
+    crust: Crust { kind: :ocean, formed: -plate },
+  }
 }
 
 test "a wide rift is shared between its sides, and a crack stays with its plate" {

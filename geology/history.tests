@@ -7,7 +7,7 @@ test "the history agrees with a plain list of all that was ever seen" (drawn: Dr
   var world = drawn.start(), sightings = List<Sighting>()
   for step in 0..=20 {
     if step > 0 { world.step() }
-    owners = world.surface.map(piece => piece.plate)
+    owners = world.surface.map(piece => Int(piece.plate))
     for stretch in boundaries.survey(world.grid, world.plates, owners) {
       line = stretch.line(world.grid)
       sightings.push(Sighting { time: 2 * step, meeting: stretch.meeting, line })

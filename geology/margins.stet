@@ -21,7 +21,7 @@ pub fn Margins.new(grid: Grid, owners: [Int], stretches: [Stretch]) -> Margins {
     }
   }
 
-  sources = contacts.map(contact => contact.edge.inside)
+  sources = contacts.map(contact => Int(contact.edge.inside))
   reached = regions.spread(grid, sources, (source, cell) => {
     km = km_between(grid.centers[sources[source]], grid.centers[cell])
     if km <= width_km and owners[cell] == owners[sources[source]] { km } else { none }

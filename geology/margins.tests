@@ -4,7 +4,7 @@ import ./worlds { Drawn }
 test "a margin is on its cell's own plate, within 800 km of that plate's edge" (drawn: Drawn) {
   var world = drawn.start()
   for _ in 0..5 { world.step() }
-  (grid, owners) = (world.grid, world.surface.map(piece => piece.plate))
+  (grid, owners) = (world.grid, world.surface.map(piece => Int(piece.plate)))
   for cell, plate in owners {
     is_at_edge = grid.neighbors(cell).any(other => owners[other] != plate)
     expect (world.margins.at(cell)?.km == 0.0) == is_at_edge

@@ -35,7 +35,9 @@ pub fn lay_all(grid: Grid, sheets: [Sheet], turns: [Mat3<F64>]) -> List<Piece> {
 
     for cell in nearby {
       home = home_of(grid, turns[plate], cell)
-      if sheet.get(home) is some(crust) { pieces.push(Piece { cell, plate, home, crust }) }
+      if sheet.get(home) is some(crust) {
+        pieces.push(Piece { cell: u32(cell), plate: u32(plate), home: u32(home), crust })
+      }
     }
   }
 

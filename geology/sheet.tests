@@ -12,7 +12,9 @@ test "laying sheets finds what trying every plate on every cell does" (seed: Int
   for plate, sheet in sheets {
     for cell, center in grid.centers {
       home = try grid.centers.find_max_by(start => turns[plate].apply(start).dot(center))
-      if sheet.get(home) is some(crust) { expected.push(Piece { cell, plate, home, crust }) }
+      if sheet.get(home) is some(crust) {
+        expected.push(Piece { cell: u32(cell), plate: u32(plate), home: u32(home), crust })
+      }
     }
   }
 

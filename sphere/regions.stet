@@ -6,7 +6,7 @@ import ./grid { Grid }
 pub data Reach { source: Int, distance: F64 }
 
 // The side that two neighbors share.
-pub data Edge { inside: Int, outside: Int }
+pub data Edge { inside: u32, outside: u32 }
 
 data Waiting { cell: Int, distance: F64 }
 
@@ -91,7 +91,7 @@ pub fn outlines<Label: Equal + Plain>(grid: Grid, label_of: fn(Int) -> Label?) -
   for inside in 0..grid.size() {
     label = label_of(inside) else continue
     for outside in grid.neighbors(inside) {
-      var edge = Edge { inside, outside }
+      var edge = Edge { inside: u32(inside), outside }
       if label_of(outside) == label or traced.has(edge) { continue }
       var edges = List<Edge>()
       while traced.add(edge) {
@@ -108,9 +108,9 @@ pub fn outlines<Label: Equal + Plain>(grid: Grid, label_of: fn(Int) -> Label?) -
 }
 
 // Returns the cell that you'd run into by walking along the edge with its inside on your left.
-pub fn Edge.cell_ahead(self, grid: Grid) -> Int {
+pub fn Edge.cell_ahead(self, grid: Grid) -> u32 {
   ring = grid.neighbors(@inside)
-  at = ring.find(u32(@outside)) else panic("an edge is between neighbors")
+  at = ring.find(@outside) else panic("an edge is between neighbors")
   ring[(at + 1) % ring.size]
 }
 

@@ -65,7 +65,9 @@ test "outlines are closed, and pass along each region's edges once" (seed: Int) 
   var expected = Set<Edge>()
   for inside, label in labels {
     for outside in grid.neighbors(inside) {
-      if label is not none and labels[outside] != label { expected.add(Edge { inside, outside }) }
+      if label is not none and labels[outside] != label {
+        expected.add(Edge { inside: u32(inside), outside })
+      }
     }
   }
 

@@ -112,7 +112,7 @@ fn km_from_continent_edge(world: Drift) -> List<F64> {
   edge_cells = world.surface.filter_map(piece => {
     is_edge =
       grid.neighbors(piece.cell).any(other => world.surface[other].crust.kind != piece.crust.kind)
-    if is_edge { some(piece.cell) } else { none }
+    if is_edge { some(Int(piece.cell)) } else { none }
   })
 
   reached = regions.spread(grid, edge_cells, (source, cell) => {
