@@ -380,3 +380,58 @@ test "a cell's neighbors go counterclockwise around it" {
     }
   }
 }
+
+const usual = Settings { resolution: 96, plate_count: 12, land_share: 0.3 }
+
+data Origin { time: Int, place: Place }
+
+// The best that a user can do so far: when its boundary was last seen, and the nearest place on it.
+fn origin_of(world: Planet, cell: Int) -> Origin? {
+  cause = world.boundaries[world.features[try world.cells[cell].feature].boundary]
+  corners = cause.lines.flat_map(line => line)
+  Origin {
+    time: cause.last_seen,
+    place: try corners.min_by(corner => km_over_ground(corner, world.cells[cell].center)),
+  }
+}
+
+fn km_over_ground(start: Place, end: Place) -> F64 {
+  (from, to) = (point_of(start), point_of(end))
+  from.cross(to).length().atan2(from.dot(to)) * 6371.0
+}
+
+fn feature_at(world: Planet, latitude: F64, longitude: F64) -> Feature {
+  world.features[
+    world.sample(latitude, longitude).feature else panic("expected a range or a trench")
+  ]
+}
+
+test "a range's origin is beside it, though its plates now collide far away" {
+  set_time_limit(120s)
+  world = make(usual, 2)
+  range = feature_at(world, -12.39, -33.61)
+  cause = world.boundaries[range.boundary]
+  expect world.sample(-12.39, -33.61).height == 3439
+  expect range.kind == :range and range.cells.size == 22
+  expect cause.plates == (2, 4) and cause.is_active()
+  for cell in range.cells {
+    origin = try origin_of(world, cell)
+    expect km_over_ground(origin.place, world.cells[cell].center) <= 1240.0
+    expect origin.time > 0
+  }
+}
+
+test "a range's origin is beside it, though its plates last collided far away" {
+  set_time_limit(120s)
+  world = make(usual, 4)
+  range = feature_at(world, -6.64, 40.68)
+  cause = world.boundaries[range.boundary]
+  expect world.sample(-6.64, 40.68).height == 5380
+  expect range.kind == :range and range.cells.size == 112
+  expect cause.plates == (2, 3) and cause.last_seen == 12
+  for cell in range.cells {
+    origin = try origin_of(world, cell)
+    expect km_over_ground(origin.place, world.cells[cell].center) <= 1240.0
+    expect 12 <= origin.time <= 78
+  }
+}
