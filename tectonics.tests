@@ -230,6 +230,7 @@ test "the rules hold on a grid that's fine enough to draw" {
 fn expect_every_rule(world: Planet, land_in_255: u8) {
   expect_likely_cells(world, land_in_255)
   expect_collisions_named(world)
+  expect_origins_nearby(world)
   expect_boundaries_where_plates_touch(world)
   expect_coasts_at_sea_level(world)
   expect_lines_face_the_right_way(world)
@@ -434,4 +435,84 @@ test "a range's origin is beside it, though its plates last collided far away" {
     expect km_over_ground(origin.place, world.cells[cell].center) <= 1240.0
     expect 12 <= origin.time <= 78
   }
+}
+
+// Returns a map from the start, and one from after each step.
+fn watch(settings: Settings, seed: Int, steps: Size) -> List<Planet> {
+  var simulation = start(settings, seed)
+  var maps: List<Planet> = [simulation.planet()]
+  for _ in 0..steps {
+    simulation.step()
+    maps.push(simulation.planet())
+  }
+
+  maps
+}
+
+type Watchable = Int where 1 <= it <= 24
+
+test "each origin is near its cell, and is where and when its boundary was colliding" (
+  resolution: Watchable,
+  plates: u8,
+  land: u8,
+  seed: Int,
+  steps: FewSteps,
+) {
+  set_time_limit(120s)
+  plate_count = 1 + Int(plates) % grid.cell_count(resolution)
+  settings = Settings { resolution, plate_count, land_share: F64(land) / 255.0 }
+  expect_origins_on_past_maps(watch(settings, seed, steps))
+}
+
+test "the origins of 57 ranges turn back onto the collisions that raised them" {
+  maps = watch(Settings { ..usual, resolution: 24 }, 2, 40)
+  expect maps[40].features.count(feature => feature.kind == :range) == 57
+  expect_origins_on_past_maps(maps)
+}
+
+test "a planet that has taken no steps has only trenches, whose time is 0" {
+  maps = watch(Settings { ..usual, resolution: 24 }, 2, 0)
+  expect maps[0].features.map(feature => feature.kind) == List.filled(24, FeatureKind.trench)
+  expect_origins_on_past_maps(maps)
+}
+
+fn expect_origins_on_past_maps(maps: [Planet]) {
+  world = maps[maps.size - 1]
+  expect_origins_nearby(world)
+  for feature in world.features {
+    for cell in feature.cells {
+      origin = origin_of(world, cell) else panic("expected an origin")
+      expect origin.time >= 0 and origin.time % 2 == 0
+      cause = maps[maps.size - 1 - origin.time / 2].boundaries[feature.boundary]
+      expect cause.motion == :colliding and cause.is_active()
+      expect cause.plates == world.boundaries[feature.boundary].plates
+      then = turned_back(origin.place, world.plates[world.cells[cell].plate], origin.time)
+      expect has_line_within(cause, spacing_km(world), then)
+    }
+  }
+}
+
+fn expect_origins_nearby(world: Planet) {
+  for number, cell in world.cells {
+    expect (origin_of(world, number) is none) == (cell.feature is none)
+    origin = origin_of(world, number) else continue
+    expect km_over_ground(origin.place, cell.center) <= 1000.0 + 3.0 * spacing_km(world)
+    if cell.feature is some(feature) and world.features[feature].kind == :trench {
+      expect origin.time == 0
+    }
+  }
+}
+
+fn spacing_km(world: Planet) -> F64 { 3.81 * 6371.0 / F64(world.cells.size).sqrt() }
+
+fn has_line_within(boundary: Boundary, km: F64, spot: Place) -> Bool {
+  boundary.lines.any(line => line.any(corner => km_over_ground(corner, spot) <= km))
+}
+
+// This uses only what a user knows of a plate, and none of the code that turns one.
+fn turned_back(spot: Place, plate: Plate, time: Int) -> Place {
+  (point, pole) = (point_of(spot), point_of(plate.pole()))
+  angle = -plate.speed() * F64(time) / 6371.0
+  on_axis = pole * pole.dot(point)
+  place.place_of(on_axis + (point - on_axis) * angle.cos() + pole.cross(point) * angle.sin())
 }
