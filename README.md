@@ -5,7 +5,7 @@ Add it to a program with `stet add PATH_TO_THIS_FOLDER local/tectonics`, and the
 
 ```stet
 import random
-import local/tectonics { Settings }
+import local/tectonics { Place, Settings }
 
 fn main() {
   var rng = random.new(1)
@@ -18,6 +18,11 @@ fn main() {
     feature = planet.features[number]
     cause = planet.boundaries[feature.boundary]
     Console.print("It's in a {feature.kind.name}, where plates {cause.plates} collided")
+  }
+
+  if planet.origin_at(-65.3, -158.0) is some(origin) {
+    Place { latitude, longitude } = origin.place
+    Console.print("It was made {origin.time} million years ago, from {latitude}, {longitude}")
   }
 }
 ```
@@ -35,7 +40,8 @@ To see a planet, build the demo. It saves relief.bmp, ages.bmp and plates.bmp in
 | `height_at(latitude, longitude)` | A height that slopes evenly between cells, for drawing. Near a coast, its sign can differ from the cell's. |
 | `coastlines` | Closed lines where `height_at` is 0, with the land on their left. |
 | `features` | The ranges and trenches, each with its `cells` and the `boundary` that caused it. |
-| `boundaries` | Where two `plates` meet with one `motion`: colliding, parting or sliding. A range outlasts its collision, so past boundaries are listed too. `is_active()` tells them apart, and `lines` says where each last ran, which may be far from an old range that it raised. |
+| `origin_at(latitude, longitude)` | When and where a cell of a range or a trench was made, or none for any other cell. A range's cell has the `time` of its hardest push, in millions of years ago, and the `place` on the boundary that it came from. That place has moved with the cell's plate, so it's still beside the range. A trench's time is 0, and its place is on its present boundary. `origin_of(cell)` takes a cell's number instead, such as one of a feature's `cells`. |
+| `boundaries` | Where two `plates` meet with one `motion`: colliding, parting or sliding. A range outlasts its collision, so past boundaries are listed too. `is_active()` tells them apart, and `lines` says where each last ran, which may be far from an old range that it raised. Draw a range's cause at its cells' origins. |
 | `plates` | Each plate's `pole()`, and its `speed()` in km per million years. |
 
 Angles are in degrees, heights in meters and times in millions of years. `generate` fails with `InvalidSettings` if a setting is out of range. Longitudes wrap around, and sampling fails with `InvalidPlace` for a latitude beyond a pole or a number that isn't finite.
@@ -77,6 +83,8 @@ All the rest, on drawn planets with resolutions up to 32 and a fixed one at 96. 
 - That no floor gets past a strip of continent that's at least a cell and a half wide.
 - How boundaries are classified, when each was first and last seen, and that its lines have the first plate on their left.
 - Where mountains rise, how they wear down, and that 1,000 m makes a range or a trench.
+- That a range's origin is its cell's hardest push, that an origin is within 1,000 km and three cell spacings of its cell, and that it turns back onto the lines that its boundary had at that time.
 - That coastlines are closed, follow sea level and have the land on their left.
-- That the same random numbers give the same cells, plates, boundaries, features and coastlines, whether or not you watch the steps.
+- That the same random numbers give the same cells, plates, boundaries, features, origins and coastlines, whether or not you watch the steps.
+- That three fixed seeds give the terrain that they always have.
 - The plates' speeds, the cells' ages, and how much continent there is at first.

@@ -12,6 +12,7 @@ import ./geology/plates
 import ./sphere/grid { Grid }
 import ./sphere/place
 import ./terrain/features
+import ./terrain/origins
 import ./terrain/planet
 import ./terrain/relief { Texture }
 
@@ -23,6 +24,7 @@ pub type Boundary = history.Boundary
 pub type Motion = boundaries.Motion
 pub type Feature = features.Feature
 pub type FeatureKind = features.FeatureKind
+pub type Origin = origins.Origin
 pub type Place = place.Place
 pub type InvalidPlace = place.InvalidPlace
 

@@ -86,6 +86,7 @@ fn expect_same(world: Planet, other: Planet) {
   expect world.boundaries == other.boundaries
   expect world.features == other.features
   expect world.coastlines == other.coastlines
+  for cell in 0..world.cells.size { expect world.origin_of(cell) == other.origin_of(cell) }
 }
 
 test "the same random numbers give the same planet, whether or not it's watched" {
@@ -141,10 +142,11 @@ fn spelled(line: [Place]) -> Text {
   "{line.map(spot => (spot.latitude.to_fixed(4), spot.longitude.to_fixed(4)))}"
 }
 
-test "sampling a cell's center finds that cell and its height" {
+test "sampling a cell's center finds that cell, its origin and its height" {
   world = make(earthlike, 1)
-  for cell in world.cells {
+  for number, cell in world.cells {
     expect world.sample(cell.center.latitude, cell.center.longitude) == cell
+    expect world.origin_at(cell.center.latitude, cell.center.longitude) == world.origin_of(number)
     expect world.height_at(cell.center.latitude, cell.center.longitude)
       .is_near(F64(cell.height), 1e-6)
   }
@@ -384,18 +386,6 @@ test "a cell's neighbors go counterclockwise around it" {
 
 const usual = Settings { resolution: 96, plate_count: 12, land_share: 0.3 }
 
-data Origin { time: Int, place: Place }
-
-// The best that a user can do so far: when its boundary was last seen, and the nearest place on it.
-fn origin_of(world: Planet, cell: Int) -> Origin? {
-  cause = world.boundaries[world.features[try world.cells[cell].feature].boundary]
-  corners = cause.lines.flat_map(line => line)
-  Origin {
-    time: cause.last_seen,
-    place: try corners.min_by(corner => km_over_ground(corner, world.cells[cell].center)),
-  }
-}
-
 fn km_over_ground(start: Place, end: Place) -> F64 {
   (from, to) = (point_of(start), point_of(end))
   from.cross(to).length().atan2(from.dot(to)) * 6371.0
@@ -416,7 +406,7 @@ test "a range's origin is beside it, though its plates now collide far away" {
   expect range.kind == :range and range.cells.size == 22
   expect cause.plates == (2, 4) and cause.is_active()
   for cell in range.cells {
-    origin = try origin_of(world, cell)
+    origin = try world.origin_of(cell)
     expect km_over_ground(origin.place, world.cells[cell].center) <= 1240.0
     expect origin.time > 0
   }
@@ -431,9 +421,23 @@ test "a range's origin is beside it, though its plates last collided far away" {
   expect range.kind == :range and range.cells.size == 112
   expect cause.plates == (2, 3) and cause.last_seen == 12
   for cell in range.cells {
-    origin = try origin_of(world, cell)
+    origin = try world.origin_of(cell)
     expect km_over_ground(origin.place, world.cells[cell].center) <= 1240.0
     expect 12 <= origin.time <= 78
+  }
+}
+
+test "a trench's origin is on its present boundary" {
+  set_time_limit(120s)
+  world = make(usual, 2)
+  trench = feature_at(world, 6.1, -6.6)
+  cause = world.boundaries[trench.boundary]
+  expect world.sample(6.1, -6.6).height == -9418
+  expect trench.kind == :trench and trench.cells.size == 67
+  expect cause.plates == (5, 8) and cause.motion == :colliding and cause.is_active()
+  for cell in trench.cells {
+    origin = try world.origin_of(cell)
+    expect origin.time == 0 and has_line_within(cause, 80.0, origin.place)
   }
 }
 
@@ -481,7 +485,7 @@ fn expect_origins_on_past_maps(maps: [Planet]) {
   expect_origins_nearby(world)
   for feature in world.features {
     for cell in feature.cells {
-      origin = origin_of(world, cell) else panic("expected an origin")
+      origin = world.origin_of(cell) else panic("expected an origin")
       expect origin.time >= 0 and origin.time % 2 == 0
       cause = maps[maps.size - 1 - origin.time / 2].boundaries[feature.boundary]
       expect cause.motion == :colliding and cause.is_active()
@@ -494,8 +498,8 @@ fn expect_origins_on_past_maps(maps: [Planet]) {
 
 fn expect_origins_nearby(world: Planet) {
   for number, cell in world.cells {
-    expect (origin_of(world, number) is none) == (cell.feature is none)
-    origin = origin_of(world, number) else continue
+    expect (world.origin_of(number) is none) == (cell.feature is none)
+    origin = world.origin_of(number) else continue
     expect km_over_ground(origin.place, cell.center) <= 1000.0 + 3.0 * spacing_km(world)
     if cell.feature is some(feature) and world.features[feature].kind == :trench {
       expect origin.time == 0

@@ -2,7 +2,7 @@
 
 import vectors { vec3 }
 import ../sphere/grid { Grid }
-import ../sphere/place { Place, Vector, on_globe, place_of }
+import ../sphere/place { Place, Vector, place_of }
 import ../sphere/regions { Edge }
 import ./plates { Plate, velocity }
 
@@ -69,7 +69,7 @@ fn contacts_along(
   window = smoothing_edges(grid, border)
   List.filled_by(border.size, at => {
     edge = border[at]
-    middle = on_globe(grid.centers[edge.inside] + grid.centers[edge.outside])
+    middle = edge.middle(grid)
     passing = velocity(all_plates[plate], middle) - velocity(all_plates[other], middle)
     closing = passing.dot(outward(grid, border, is_loop, at, window))
     Contact {

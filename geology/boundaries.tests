@@ -1,5 +1,5 @@
 import random
-import ../sphere/place { point_at }
+import ../sphere/place { on_globe, point_at }
 
 expect classify(10.0, 10.0) == :colliding and classify(-10.0, 10.0) == :parting
 expect classify(3.4, 10.0) == :sliding and classify(3.5, 10.0) == :colliding

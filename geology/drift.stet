@@ -192,7 +192,7 @@ fn Drift.raise_mountains(edit self) {
 
   for cell in 0..@surface.size {
     push = if @margins.at(cell) is some(margin) {
-      mountains.push_at(@surface, margin, step_length)
+      mountains.push_at(@surface, margin, step_length, @time)
     } else {
       none
     }

@@ -27,15 +27,16 @@ fn belt_on(side: Piece, other: Piece) -> Belt? {
   }
 }
 
-// Returns what a cell with this margin gains in a step of this many million years.
-pub fn push_at(surface: [Piece], margin: Margin, step_length: Int) -> Uplift? {
+// Returns what a cell with this margin gains in a step of this many million years, which ends at
+// `time`.
+pub fn push_at(surface: [Piece], margin: Margin, step_length: Int, time: Int) -> Uplift? {
   contact = margin.contact
   if contact.meeting.motion != :colliding { return none }
   other = surface[contact.edge.outside]
   belt = try belt_on(surface[contact.edge.inside], other)
   height =
     belt.rise * contact.closing * F64(step_length) * bell(margin.km - belt.crest_km, belt.width_km)
-  Uplift { height, against: other.plate, hardest_push: height }
+  Uplift { height, against: other.plate, hardest_push: height, time, edge: contact.edge }
 }
 
 // Returns a cell's uplift after one more step of erosion, and perhaps a push.

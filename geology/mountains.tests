@@ -1,5 +1,6 @@
 import ../sphere/grid { Grid }
 import ../sphere/place { point_at }
+import ../sphere/regions { Edge }
 import ./crust { Crust }
 import ./drift { Drift }
 import ./plates
@@ -21,12 +22,22 @@ test "two continents both crumple" {
   expect uplift_at(world, -14.0, -90.0) > 2000.0 and uplift_at(world, -19.0, -90.0) > 2000.0
 }
 
-fn push_of(height: F64, against: Int) -> Uplift { Uplift { height, against, hardest_push: height } }
+// Each plate's push has its own time and edge.
+fn push_of(height: F64, against: Int) -> Uplift {
+  edge = Edge { inside: 0, outside: u32(against) }
+  Uplift { height, against, hardest_push: height, time: 2 * against, edge }
+}
 
 test "a nudge from another plate doesn't take the credit for a range, but a harder push does" {
-  range = Uplift { height: 4000.0, against: 1, hardest_push: 500.0 }
+  range = Uplift { ..push_of(500.0, 1), height: 4000.0 }
   expect after_step(range, push_of(20.0, 2))?.against == 1
   expect after_step(range, push_of(600.0, 2))?.against == 2
+}
+
+test "of two pushes that tie, the earlier keeps the credit" {
+  earlier = push_of(500.0, 1)
+  both = try after_step(earlier, push_of(500.0 * kept_each_step, 2))
+  expect (both.against, both.time, both.edge) == (1, earlier.time, earlier.edge)
 }
 
 test "a range levels off while it's pushed, and wears away afterward" {
@@ -50,7 +61,9 @@ test "a range's cause is the hardest push, allowing for erosion since" (pushes: 
     uplift = after_step(uplift, push.map(height => push_of(F64(height), step)))
     for edit earlier in left_of { earlier.1 *= kept_each_step }
     if push is some(height) { left_of.push((step, F64(height))) }
-    expect uplift?.against == left_of.max_by(each_one => each_one.1)?.0
+    hardest = left_of.max_by(each_one => each_one.1).map(((from, left)) => push_of(left, from))
+    expect uplift?.against == hardest?.against
+    expect uplift?.time == hardest?.time and uplift?.edge == hardest?.edge
   }
 }
 

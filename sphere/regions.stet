@@ -1,6 +1,7 @@
 // Growing, finding and outlining regions of cells.
 
 import ./grid { Grid }
+import ./place { Vector, on_globe }
 
 // Says which source reached a cell, by its position in the list of sources.
 pub data Reach { source: Int, distance: F64 }
@@ -112,6 +113,10 @@ pub fn Edge.cell_ahead(self, grid: Grid) -> u32 {
   ring = grid.neighbors(@inside)
   at = ring.find(@outside) else panic("an edge is between neighbors")
   ring[(at + 1) % ring.size]
+}
+
+pub fn Edge.middle(self, grid: Grid) -> Vector {
+  on_globe(grid.centers[@inside] + grid.centers[@outside])
 }
 
 pub fn Edge.reversed(self) -> Edge { Edge { inside: @outside, outside: @inside } }

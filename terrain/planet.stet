@@ -8,6 +8,7 @@ import ../sphere/grid { Grid }
 import ../sphere/place { InvalidPlace, Place, place_of, point_at }
 import ./coasts
 import ./features { Feature }
+import ./origins { Origin }
 import ./relief { Texture }
 import ./sea
 
@@ -36,6 +37,8 @@ pub type Planet {
   // They're where `height_at` is 0. Each ends at its first point, and has the land on its left.
   pub readonly coastlines: List<List<Place>>,
   grid: Frozen<Grid>,
+  // Few cells have one, and room for it in each would make a planet half as large again.
+  origins: Map<Int, Origin>,
   // The height that the plates gave each cell, before there was any sea.
   pub readonly ground: ProofOnly<List<Int>>,
 }
@@ -111,6 +114,7 @@ pub fn map_of(world: Drift, texture: Texture, land_count: Size) -> Planet {
     }
   })
 
+  all_origins = origins.find_all(world, all_features)
   Planet {
     cells,
     plates: world.plates,
@@ -118,6 +122,7 @@ pub fn map_of(world: Drift, texture: Texture, land_count: Size) -> Planet {
     features: all_features,
     coastlines: coasts.trace_all(world.grid, heights),
     grid: world.grid,
+    origins: all_origins,
     ground: proof_only(ground),
   }
 }
@@ -135,6 +140,21 @@ pub fn Planet.cell_at(self, latitude: F64, longitude: F64) -> Int fails InvalidP
   claim succeeds == place.is_on_globe(latitude, longitude)
 
   @grid.nearest(point_at(latitude, longitude))
+}
+
+// Returns when and where the range or trench at a latitude and longitude was made, if there's one.
+pub fn Planet.origin_at(self, latitude: F64, longitude: F64) -> Origin? fails InvalidPlace {
+  claim succeeds == place.is_on_globe(latitude, longitude)
+  claim if succeeds { identical(result, @origin_of(@cell_at(latitude, longitude))) }
+
+  @origin_of(@cell_at(latitude, longitude))
+}
+
+// Like `origin_at`, but takes a position in `cells`, such as one of a feature's.
+pub fn Planet.origin_of(self, cell: Int) -> Origin? {
+  require 0 <= cell < @cells.size
+
+  @origins.get(cell)
 }
 
 // Returns a height in meters that slopes evenly between the centers of the cells.

@@ -6,7 +6,7 @@ import ../geology/mountains { bell }
 import ../geology/plates
 import ../sphere/noise { Noise }
 import ../sphere/place { km_between }
-import ../sphere/regions
+import ../sphere/regions { Edge }
 
 // The detail that the plates don't account for.
 pub type Texture { hills: Noise, peaks: Noise }
@@ -15,8 +15,9 @@ pub fn Texture.new(edit rng: random.Rng) -> Texture {
   Texture { hills: Noise.new(edit rng, 4.0, 6), peaks: Noise.new(edit rng, 22.0, 4) }
 }
 
-// The floor is pulled down by `depth` as it sinks under the plate `under`.
-pub data Trench { depth: F64, under: Int }
+// The floor is pulled down by `depth` as it sinks under the plate `under`, which it meets at
+// `edge`.
+pub data Trench { depth: F64, under: Int, edge: Edge }
 
 const shelf_height = -500
 
@@ -102,6 +103,7 @@ pub fn trench_at(world: Drift, cell: Int) -> Trench? {
   Trench {
     depth: 5000.0 * (contact.closing / 25.0).tanh() * bell(margin.km - 50.0, 90.0),
     under: other.plate,
+    edge: contact.edge,
   }
 }
 

@@ -1,0 +1,39 @@
+// Works out when and where each cell of a range or a trench was made.
+
+import ../geology/drift { Drift }
+import ../geology/plates
+import ../sphere/place { Place, place_of }
+import ./features { Feature, FeatureKind }
+import ./relief
+
+// A range's cell has the origin of its hardest push, and a trench's that of the present collision.
+pub data Origin {
+  // In millions of years ago. The latest step is 0.
+  time: Int,
+  // The point on the boundary that it came from, carried along with the cell's plate ever since.
+  place: Place,
+}
+
+// Returns the origin of each of the features' cells.
+pub fn find_all(world: Drift, all_features: [Feature]) -> Map<Int, Origin> {
+  var found = Map<Int, Origin>()
+  for feature in all_features {
+    for cell in feature.cells { found[cell] = origin_at(world, cell, feature.kind) }
+  }
+
+  found
+}
+
+fn origin_at(world: Drift, cell: Int, kind: FeatureKind) -> Origin {
+  piece = world.surface[cell]
+  (time, edge) = match kind {
+    :range => {
+      uplift = piece.crust.uplift else panic("a range has been raised")
+      (world.time - uplift.time, uplift.edge)
+    }
+    :trench => (0, relief.trench_at(world, cell)?.edge else panic("a trench is sinking"))
+  }
+
+  turn_since = plates.rotation(world.plates[piece.plate], time)
+  Origin { time, place: place_of(turn_since.apply(edge.middle(world.grid))) }
+}
