@@ -397,7 +397,12 @@ fn feature_at(world: Planet, latitude: F64, longitude: F64) -> Feature {
   ]
 }
 
-test "a range's origin is beside it, though its plates now collide far away" {
+// The best that a user can do so far.
+fn is_rising(world: Planet, feature: Feature) -> Bool {
+  feature.kind == :range and world.boundaries[feature.boundary].is_active()
+}
+
+test "a range is dead and its origin is beside it, though its plates now collide far away" {
   set_time_limit(120s)
   world = make(usual, 2)
   range = feature_at(world, -12.39, -33.61)
@@ -405,6 +410,7 @@ test "a range's origin is beside it, though its plates now collide far away" {
   expect world.sample(-12.39, -33.61).height == 3439
   expect range.kind == :range and range.cells.size == 22
   expect cause.plates == (2, 4) and cause.is_active()
+  expect not is_rising(world, range)
   for cell in range.cells {
     origin = try world.origin_of(cell)
     expect km_over_ground(origin.place, world.cells[cell].center) <= 1240.0
@@ -412,7 +418,7 @@ test "a range's origin is beside it, though its plates now collide far away" {
   }
 }
 
-test "a range's origin is beside it, though its plates last collided far away" {
+test "a range is dead and its origin is beside it, though its plates last collided far away" {
   set_time_limit(120s)
   world = make(usual, 4)
   range = feature_at(world, -6.64, 40.68)
@@ -420,11 +426,22 @@ test "a range's origin is beside it, though its plates last collided far away" {
   expect world.sample(-6.64, 40.68).height == 5380
   expect range.kind == :range and range.cells.size == 112
   expect cause.plates == (2, 3) and cause.last_seen == 12
+  expect not is_rising(world, range)
   for cell in range.cells {
     origin = try world.origin_of(cell)
     expect km_over_ground(origin.place, world.cells[cell].center) <= 1240.0
     expect 12 <= origin.time <= 78
   }
+}
+
+test "the highest range is still rising" {
+  set_time_limit(120s)
+  world = make(usual, 2)
+  range = feature_at(world, 9.1, 85.1)
+  expect world.sample(9.1, 85.1).height == 9076
+  expect range.kind == :range and range.cells.size == 615
+  expect world.boundaries[range.boundary].plates == (9, 11)
+  expect is_rising(world, range)
 }
 
 test "a trench's origin is on its present boundary" {
