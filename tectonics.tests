@@ -233,6 +233,7 @@ fn expect_every_rule(world: Planet, land_in_255: u8) {
   expect_likely_cells(world, land_in_255)
   expect_collisions_named(world)
   expect_origins_nearby(world)
+  expect_rising_beside_collisions(world)
   expect_boundaries_where_plates_touch(world)
   expect_coasts_at_sea_level(world)
   expect_lines_face_the_right_way(world)
@@ -520,6 +521,21 @@ fn expect_origins_nearby(world: Planet) {
     expect km_over_ground(origin.place, cell.center) <= 1000.0 + 3.0 * spacing_km(world)
     if cell.feature is some(feature) and world.features[feature].kind == :trench {
       expect origin.time == 0
+    }
+  }
+}
+
+// A collision reaches 800 km from the cells that are next to it.
+fn expect_rising_beside_collisions(world: Planet) {
+  for feature in world.features {
+    cause = world.boundaries[feature.boundary]
+    if is_rising(world, feature) {
+      expect feature.kind == :range and cause.is_active()
+      expect feature.cells.any(
+        cell => has_line_within(cause, 801.0 + spacing_km(world), world.cells[cell].center)
+      )
+    } else if feature.kind == :range {
+      expect feature.cells.all(cell => world.origin_of(cell)?.time != 0)
     }
   }
 }
