@@ -18,6 +18,7 @@ fn main() {
     feature = planet.features[number]
     cause = planet.boundaries[feature.boundary]
     Console.print("It's in a {feature.kind.name}, where plates {cause.plates} collided")
+    if feature.is_rising { Console.print("It's still rising") }
   }
 
   if planet.origin_at(-65.3, -158.0) is some(origin) {
@@ -39,7 +40,7 @@ To see a planet, build the demo. It saves relief.bmp, ages.bmp and plates.bmp in
 | `sample(latitude, longitude)` | The cell at a place. `cell_at` gives its number instead. |
 | `height_at(latitude, longitude)` | A height that slopes evenly between cells, for drawing. Near a coast, its sign can differ from the cell's. |
 | `coastlines` | Closed lines where `height_at` is 0, with the land on their left. |
-| `features` | The ranges and trenches, each with its `cells` and the `boundary` that caused it. |
+| `features` | The ranges and trenches, each with its `cells` and the `boundary` that caused it. A range `is_rising` if that boundary pushed any of its cells in the latest step. An active boundary doesn't tell you that, since the same plates may now collide somewhere else. |
 | `origin_at(latitude, longitude)` | When and where a cell of a range or a trench was made, or none for any other cell. A range's cell has the `time` of its hardest push, in millions of years ago, and the `place` on the boundary that it came from. That place has moved with the cell's plate, so it's still beside the range. A trench's time is 0, and its place is on its present boundary. `origin_of(cell)` takes a cell's number instead, such as one of a feature's `cells`. |
 | `boundaries` | Where two `plates` meet with one `motion`: colliding, parting or sliding. A range outlasts its collision, so past boundaries are listed too. `is_active()` tells them apart, and `lines` says where each last ran, which may be far from an old range that it raised. Draw a range's cause at its cells' origins. |
 | `plates` | Each plate's `pole()`, and its `speed()` in km per million years. |

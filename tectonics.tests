@@ -398,11 +398,6 @@ fn feature_at(world: Planet, latitude: F64, longitude: F64) -> Feature {
   ]
 }
 
-// The best that a user can do so far.
-fn is_rising(world: Planet, feature: Feature) -> Bool {
-  feature.kind == :range and world.boundaries[feature.boundary].is_active()
-}
-
 test "a range is dead and its origin is beside it, though its plates now collide far away" {
   set_time_limit(120s)
   world = make(usual, 2)
@@ -411,7 +406,7 @@ test "a range is dead and its origin is beside it, though its plates now collide
   expect world.sample(-12.39, -33.61).height == 3439
   expect range.kind == :range and range.cells.size == 22
   expect cause.plates == (2, 4) and cause.is_active()
-  expect not is_rising(world, range)
+  expect not range.is_rising
   for cell in range.cells {
     origin = try world.origin_of(cell)
     expect km_over_ground(origin.place, world.cells[cell].center) <= 1240.0
@@ -427,7 +422,7 @@ test "a range is dead and its origin is beside it, though its plates last collid
   expect world.sample(-6.64, 40.68).height == 5380
   expect range.kind == :range and range.cells.size == 112
   expect cause.plates == (2, 3) and cause.last_seen == 12
-  expect not is_rising(world, range)
+  expect not range.is_rising
   for cell in range.cells {
     origin = try world.origin_of(cell)
     expect km_over_ground(origin.place, world.cells[cell].center) <= 1240.0
@@ -442,7 +437,7 @@ test "the highest range is still rising" {
   expect world.sample(9.1, 85.1).height == 9076
   expect range.kind == :range and range.cells.size == 615
   expect world.boundaries[range.boundary].plates == (9, 11)
-  expect is_rising(world, range)
+  expect range.is_rising
 }
 
 test "a trench's origin is on its present boundary" {
@@ -529,7 +524,7 @@ fn expect_origins_nearby(world: Planet) {
 fn expect_rising_beside_collisions(world: Planet) {
   for feature in world.features {
     cause = world.boundaries[feature.boundary]
-    if is_rising(world, feature) {
+    if feature.is_rising {
       expect feature.kind == :range and cause.is_active()
       expect feature.cells.any(
         cell => has_line_within(cause, 801.0 + spacing_km(world), world.cells[cell].center)

@@ -2,7 +2,7 @@
 
 import ../sphere/grid { Grid }
 import ./boundaries
-import ./crust { Crust, Piece }
+import ./crust { Crust, Piece, Uplift }
 import ./gaps
 import ./history { History }
 import ./margins { Margins }
@@ -191,14 +191,13 @@ fn Drift.raise_mountains(edit self) {
   claim every cell, piece in @surface { piece.is_like((old @surface)[cell]) }
 
   for cell in 0..@surface.size {
-    push = if @margins.at(cell) is some(margin) {
-      mountains.push_at(@surface, margin, step_length, @time)
-    } else {
-      none
-    }
-
-    @surface[cell].crust.uplift = mountains.after_step(@surface[cell].crust.uplift, push)
+    @surface[cell].crust.uplift = mountains.after_step(@surface[cell].crust.uplift, @push_on(cell))
   }
+}
+
+// Returns the push that a cell gets in the latest step.
+pub fn Drift.push_on(self, cell: Int) -> Uplift? {
+  mountains.push_at(@surface, try @margins.at(cell), step_length, @time)
 }
 
 // This is for the crust that covers no cell's center. `store` then replaces the rest.

@@ -10,7 +10,13 @@ pub type FeatureKind = range | trench
 
 // A connected group of cells that one boundary raised or pulled down. `boundary` and `cells` are
 // positions in the planet's lists.
-pub data Feature { kind: FeatureKind, boundary: Int, cells: List<Int> }
+pub data Feature {
+  kind: FeatureKind,
+  boundary: Int,
+  cells: List<Int>,
+  // It's a range, and its boundary pushed at least one of its cells in the latest step.
+  is_rising: Bool,
+}
 
 // In meters. Anything less is only foothills or a dip.
 const least_relief = 1000.0
@@ -31,7 +37,14 @@ pub fn find_all(world: Drift) -> List<Feature> {
 
   causes = List.filled_by(world.grid.size(), cell => cause_at(world, cell))
   found = regions.groups(world.grid, cell => causes[cell])
-  found.map((((kind, boundary), cells)) => Feature { kind, boundary, cells })
+  found.map((((kind, boundary), cells)) => {
+    is_rising = kind == :range and cells.any(cell => is_pushed_by_its_cause(world, cell))
+    Feature { kind, boundary, cells, is_rising }
+  })
+}
+
+fn is_pushed_by_its_cause(world: Drift, cell: Int) -> Bool {
+  world.push_on(cell) is some(push) and push.against == world.surface[cell].crust.uplift?.against
 }
 
 // An old range can be dragged into a trench, and then the cell counts as whichever is greater.

@@ -95,3 +95,22 @@ test "a cell is in a range or a trench just if it's been moved by 1,000 m" (draw
     expect (kinds.get(cell) == :trench) == (lowered - raised >= 1000.0)
   }
 }
+
+test "a range is rising just if one of its cells is beside its own collision, on a side that's raised" (
+  drawn: Drawn,
+) {
+  var world = drawn.start()
+  for _ in 0..30 {
+    world.step()
+    for feature in find_all(world) {
+      is_pushed = feature.cells.any(cell => {
+        contact = world.margins.at(cell)?.contact else return false
+        (side, other) = (world.surface[contact.edge.inside], world.surface[contact.edge.outside])
+        world.history.number_of(contact.meeting) == feature.boundary
+          and (side.crust.kind == :continent or not side.sinks_under(other))
+      })
+
+      expect feature.is_rising == (feature.kind == :range and is_pushed)
+    }
+  }
+}
