@@ -28,7 +28,7 @@ fn main() {
 }
 ```
 
-To see a planet, build the demo. It saves relief.bmp, ages.bmp and plates.bmp in the current folder. On the last, colliding boundaries are red, parting ones blue and sliding ones green.
+To see a planet, build the demo. It prints the highest and deepest cells, with whether the highest is still rising and when it was pushed hardest. It saves relief.bmp, ages.bmp and plates.bmp in the current folder. On the last, colliding boundaries are red, parting ones blue and sliding ones green.
 
     stet build demo/main.stet -o tmp/demo
     tmp/demo --seed 2 --plates 12 --land 0.3

@@ -34,8 +34,8 @@ fn main() -> u8 {
 
   land = planet.cells.count(cell => cell.is_land())
   Console.print("{land.with_commas()} of {planet.cells.size.with_commas()} cells are land")
-  if planet.cells.max_by(cell => cell.height) is some(peak) {
-    Console.print("Highest: {describe(planet, peak)}")
+  if planet.cells.find_max_by(cell => cell.height) is some(peak) {
+    Console.print("Highest: {describe_peak(planet, peak)}")
   }
 
   if planet.cells.min_by(cell => cell.height) is some(deep) {
@@ -46,6 +46,15 @@ fn main() -> u8 {
   io.save("ages.bmp", maps.ages(planet, options.rows).bmp())
   io.save("plates.bmp", maps.plates(planet, options.rows).bmp())
   0
+}
+
+fn describe_peak(planet: Planet, peak: Int) -> Text {
+  line = describe(planet, planet.cells[peak])
+  feature = planet.features[planet.cells[peak].feature else return line]
+  if feature.kind != :range { return line }
+  origin = planet.origin_of(peak) else panic("each cell of a range has an origin")
+  state = if feature.is_rising { "still rising" } else { "no longer rising" }
+  "{line}. The range is {state}, and this cell was pushed hardest {origin.time} million years ago"
 }
 
 fn describe(planet: Planet, cell: Cell) -> Text {

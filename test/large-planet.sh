@@ -11,8 +11,13 @@ cd "$work"
 cat report
 
 grep -qx '524,290 of 655,362 cells are land' report
-grep -q '^Highest: .* in a range where plates' report
+grep -q '^Highest: .* in a range where plates .* rising, .* [0-9][0-9]* million years ago$' report
 grep -q '^Deepest: .* in a trench where plates' report
 for map in relief ages plates; do
   [ "$(wc -c < $map.bmp)" -eq $((54 + 4 * 200 * 100)) ]
 done
+
+# At the usual size, this seed's highest range is still rising.
+./demo --seed 2 --rows 10 > report
+cat report
+grep -q '^Highest: 9,076 m at 9.1, 85.1, .* plates 9 and 11 collided. The range is still rising, ' report
