@@ -1,5 +1,5 @@
 import math
-import ../geology/crust { Crust }
+import ../geology/crust { Crust, Uplift }
 import ../geology/worlds
 import ../sphere/grid { Grid }
 import ../sphere/place { point_at }
@@ -52,4 +52,23 @@ test "hills travel with their plate" {
   for cell, center in grid.centers {
     expect after[grid.nearest(plates.rotation(plate, 20).apply(center))] == before[cell]
   }
+}
+
+fn raised(crust: Crust, height: F64) -> Crust {
+  edge = Edge { inside: 0, outside: 1 }
+  Crust { ..crust, uplift: Uplift { height, against: 1, hardest_push: height, time: 0, edge } }
+}
+
+test "a continent that's raised 4,000 m stands about 3,600 m higher" {
+  var rng = random.new(1)
+  texture = Texture.new(edit rng)
+  grid = Grid.new(16)
+  still = plates.turning_about(point_at(90.0, 0.0), 0.0)
+  plain = Crust { kind: :continent, formed: -100 }
+  [low, high] = [plain, raised(plain, 4000.0)].map(crust => {
+    world = Drift.new(grid, [still], List.filled(grid.size(), 0), List.filled(grid.size(), crust))
+    F64(heights(world, texture).sum()) / F64(grid.size())
+  }) else panic("two")
+
+  expect 3400.0 <= high - low <= 3800.0
 }
