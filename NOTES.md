@@ -25,6 +25,7 @@ None.
 - A range is ground that collisions have raised by 1,000 m or more, even if it's under the sea, and a trench is ground pulled down by as much. Where a cell is both raised and pulled down, the difference counts. If several collisions raised a cell, its cause is the one that pushed hardest in a single step, allowing for erosion since, and the earlier of two that tie.
 - An origin's place is the middle of the side that two cells shared on the boundary. Turned back with its plate to its time, it's within one cell spacing of the lines that the boundary had then. A cell that shows a copy of the crust beside it has that crust's origin, unless it has just been pushed harder itself.
 - A range is still rising just if the boundary that it names pushed at least one of its cells in the latest step, however lightly. A collision pushes its two plates up to 800 km in, except for the side that sinks, and a cell is only pushed by its nearest boundary. A trench is never rising.
+- A range stands higher by nine tenths of what collisions raised it, on average, with more on its peaks and less in its passes.
 - A range halves in about 45 million years once its collision is over. A trench ends with its collision.
 - No cell's height is 0: land is at least 1 m high, and sea at least 1 m deep.
 - Land is counted in cells, which differ a little in area. Their number is the share of land times the number of cells, rounded to the nearest, with a half rounded up.

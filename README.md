@@ -83,7 +83,7 @@ All the rest, on drawn planets with resolutions up to 32 and a fixed one at 96. 
 - The grid, and that sampling finds the nearest cell.
 - That no floor gets past a strip of continent that's at least a cell and a half wide.
 - How boundaries are classified, when each was first and last seen, and that its lines have the first plate on their left.
-- Where mountains rise, how they wear down, and that 1,000 m makes a range or a trench.
+- Where mountains rise, how they wear down, that 1,000 m makes a range or a trench, and that the heights show nine tenths of a range's rise.
 - That a range's origin is its cell's hardest push, that an origin is within 1,000 km and three cell spacings of its cell, and that it turns back onto the lines that its boundary had at that time.
 - That coastlines are closed, follow sea level and have the land on their left.
 - That the same random numbers give the same cells, plates, boundaries, features, origins and coastlines, whether or not you watch the steps.

@@ -1,6 +1,6 @@
 import math
-import ../geology/crust { Crust, Uplift }
-import ../geology/worlds
+import ../geology/crust { Crust, CrustKind, Uplift }
+import ../geology/worlds { Drawn }
 import ../sphere/grid { Grid }
 import ../sphere/place { point_at }
 import ./sea
@@ -71,4 +71,46 @@ test "a continent that's raised 4,000 m stands about 3,600 m higher" {
   }) else panic("two")
 
   expect 3400.0 <= high - low <= 3800.0
+}
+
+// Works out a world's heights with these crusts on its cells.
+fn heights_with(world: Drift, crusts: [Crust], texture: Texture) -> List<Int> {
+  owners = world.surface.map(piece => Int(piece.plate))
+  heights(Drift.new(world.grid.value, world.plates, owners, crusts), texture)
+}
+
+type Rise = Int where 1000 <= it <= 8500
+
+test "any crust shows nine tenths of its rise, in peaks and passes, and only where it was raised" (
+  plate_count: worlds.PlateCount,
+  seed: Int,
+  rise: Rise,
+) {
+  var rng = random.new(seed)
+  texture = Texture.new(edit rng)
+  world = Drawn { resolution: 14, plate_count, seed }.start()
+  kind = each(CrustKind.all)
+
+  // This kind of crust is raised all over the north, whether or not there's a trench on it.
+  is_north = world.grid.centers.map(center => center.z > 0.0)
+  plain = world.surface.map(piece => {
+    if is_north[piece.cell] { Crust { ..piece.crust, kind } } else { piece.crust }
+  })
+
+  lifted = List.filled_by(plain.size, cell => {
+    if is_north[cell] { raised(plain[cell], F64(rise)) } else { plain[cell] }
+  })
+
+  (low, high) = (heights_with(world, plain, texture), heights_with(world, lifted, texture))
+  var shares = List<F64>()
+  for cell, north in is_north {
+    if world.grid.neighbors(cell).any(other => is_north[other] != north) { continue }
+    gain = high[cell] - low[cell]
+    if north { shares.push(F64(gain) / F64(rise)) } else { expect gain == 0 }
+  }
+
+  expect 0.85 <= shares.sum() / F64(shares.size) <= 0.95
+  expect shares.all(share => share > 0.0)
+  expect shares.count(share => 0.6 < share < 1.2) * 100 >= shares.size * 97
+  expect shares.any(share => share < 0.75) and shares.any(share => share > 1.05)
 }
