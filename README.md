@@ -66,6 +66,8 @@ Those are for 12 plates. At resolution 96, a thousand plates take 6 s, and one f
 - **Land.** The map has exactly `settings.land_count()` land cells, which is the share of 10 × resolution² + 2, rounded to the nearest. That a half rounds up is only tested. No cell's height is 0.
 - **The sea.** On every planet that you get, the land is the ground that stood highest before the sea was let in. Of cells that tied, those with lower numbers are dry. Working out those heights is only tested.
 - **Ranges and trenches.** Each names a colliding boundary of its own plate, and a trench is all ocean floor. The boundary's other plate is the one that the range's crust records as having pushed hardest, or the one that the trench was found to sink under. Keeping that record, and finding the ranges and trenches, are only tested.
+- **Origins.** A cell has one just if it's in a range or a trench. A trench's time is 0, and a range's is that of the push that the cell's crust records as the hardest. Keeping that record, and working out the place, are only tested.
+- **Rising.** A range is still rising just if the boundary that it names is found to push one of its cells, and a trench never is. Finding the latest step's pushes is only tested.
 - **Refusals.** Settings, latitudes and longitudes are refused exactly when they're out of range.
 
 The compiler also checks that `generate` reads no clock, file or random numbers other than yours.

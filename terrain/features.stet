@@ -35,6 +35,20 @@ pub fn find_all(world: Drift) -> List<Feature> {
 
   claim every feature in result { not feature.cells.is_empty() }
 
+  claim every feature in result {
+    feature.is_rising
+      == (feature.kind == :range and any cell in feature.cells {
+        world.push_on(cell) is some(push) and other_plate(world, cell, :range) == some(push.against)
+      })
+  }
+
+  // No cell is in both a range and a trench.
+  claim every feature in result {
+    every other in result {
+      every cell in feature.cells { other.kind == feature.kind or not other.cells.has(cell) }
+    }
+  }
+
   causes = List.filled_by(world.grid.size(), cell => cause_at(world, cell))
   found = regions.groups(world.grid, cell => causes[cell])
   found.map((((kind, boundary), cells)) => {

@@ -16,6 +16,16 @@ pub data Origin {
 
 // Returns the origin of each of the features' cells.
 pub fn find_all(world: Drift, all_features: [Feature]) -> Map<Int, Origin> {
+  claim every cell: Int {
+    if result.get(cell) is some(origin) {
+      any feature in all_features {
+        feature.cells.has(cell) and is_time_of(world, cell, feature.kind, origin.time)
+      }
+    } else {
+      every feature in all_features { not feature.cells.has(cell) }
+    }
+  }
+
   var found = Map<Int, Origin>()
   for feature in all_features {
     for cell in feature.cells { found[cell] = origin_at(world, cell, feature.kind) }
@@ -36,4 +46,14 @@ fn origin_at(world: Drift, cell: Int, kind: FeatureKind) -> Origin {
 
   turn_since = plates.rotation(world.plates[piece.plate], time)
   Origin { time, place: place_of(turn_since.apply(edge.middle(world.grid))) }
+}
+
+// A trench's time is 0, and a range's counts from the push that its crust records as the hardest.
+pub spec fn is_time_of(world: Drift, cell: Int, kind: FeatureKind, time: Int) -> Bool {
+  match kind {
+    :range => world.surface.get(cell) is some(piece)
+      and piece.crust.uplift is some(uplift)
+      and time == world.time - uplift.time
+    :trench => time == 0
+  }
 }

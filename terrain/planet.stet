@@ -62,6 +62,9 @@ pub type Planet {
     }
   }
 
+  // Just the cells of ranges and trenches have an origin.
+  claim every number, cell in @cells { @origins.has(number) == (cell.feature is not none) }
+
 // Every land cell stood higher than every sea cell, or as high and has the lower number.
 pub spec fn is_highest_ground_dry(cells: [Cell], ground: [Int]) -> Bool {
   ground.size == cells.size and every dry in 0..cells.size {
@@ -92,16 +95,28 @@ pub fn map_of(world: Drift, texture: Texture, land_count: Size) -> Planet {
     }
   }
 
+  // A range is rising just if the boundary that it names is pushing one of its cells.
+  claim every feature in result.features {
+    feature.is_rising
+      == (feature.kind == :range and any cell in feature.cells {
+        world.push_on(cell) is some(push)
+          and result.boundaries[feature.boundary].is_between(result.cells[cell].plate, push.against)
+      })
+  }
+
+  claim every feature in result.features {
+    every cell in feature.cells {
+      result.origins.get(cell) is some(origin)
+        and origins.is_time_of(world, cell, feature.kind, origin.time)
+    }
+  }
+
   ground = relief.heights(world, texture)
   var heights = sea.flood(ground, land_count)
   relief.flatten_dry_floor(edit heights, ground)
 
   all_features = features.find_all(world)
-  var feature_of = List<Int?>.filled(heights.size, none)
-  for number, feature in all_features {
-    for cell in feature.cells { feature_of[cell] = number }
-  }
-
+  feature_of = feature_of_each(heights.size, all_features)
   cells = List.filled_by(heights.size, cell => {
     piece = world.surface[cell]
     Cell {
@@ -125,6 +140,24 @@ pub fn map_of(world: Drift, texture: Texture, land_count: Size) -> Planet {
     origins: all_origins,
     ground: proof_only(ground),
   }
+}
+
+fn feature_of_each(cell_count: Size, all_features: [Feature]) -> List<Int?> {
+  claim result.size == cell_count
+  claim every cell, held in result {
+    if held is some(number) {
+      0 <= number < all_features.size and all_features[number].cells.has(cell)
+    } else {
+      every feature in all_features { not feature.cells.has(cell) }
+    }
+  }
+
+  var feature_of = List<Int?>.filled(cell_count, none)
+  for number, feature in all_features {
+    for cell in feature.cells { feature_of[cell] = number }
+  }
+
+  feature_of
 }
 
 // Returns the cell at a latitude and longitude, which are in degrees.
@@ -153,6 +186,7 @@ pub fn Planet.origin_at(self, latitude: F64, longitude: F64) -> Origin? fails In
 // Like `origin_at`, but takes a position in `cells`, such as one of a feature's.
 pub fn Planet.origin_of(self, cell: Int) -> Origin? {
   require 0 <= cell < @cells.size
+  claim (result is none) == (@cells[cell].feature is none)
 
   @origins.get(cell)
 }
