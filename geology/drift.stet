@@ -43,7 +43,7 @@ pub fn Drift.new(
     Piece { cell: u32(cell), plate: u32(owners[cell]), home: u32(cell), crust: first_crust[cell] }
   })
 
-  var sheets = List<Sheet>.filled(all_plates.size, Map())
+  var sheets = sheet.with_room_for(owners, all_plates.size)
   store(edit sheets, surface, [])
   stretches = boundaries.survey(grid, all_plates, owners)
   var first_history = History.new()

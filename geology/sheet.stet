@@ -9,6 +9,15 @@ import ./crust { Crust, Piece }
 // The keys are homes: the cells where the crust would be if the plate hadn't turned.
 pub type Sheet = Map<Int, Crust>
 
+// Returns an empty sheet for each plate. `owners` has each cell's plate. A sheet that grew to that
+// size by itself would leave as much memory again behind it.
+pub fn with_room_for(owners: [Int], plate_count: Size) -> List<Sheet> {
+  var sizes = List.filled(plate_count, 0), sheets = List<Sheet>.filled(plate_count, Map())
+  for plate in owners { sizes[plate] += 1 }
+  for plate, size in sizes { sheets[plate].reserve(size) }
+  sheets
+}
+
 // Returns the part of a sheet that's over this cell once it has made this turn.
 pub fn home_of(grid: Grid, turn: Mat3<F64>, cell: Int) -> Int {
   grid.nearest(turn.transpose().apply(grid.centers[cell]))

@@ -27,6 +27,7 @@ pub fn find_all(world: Drift, all_features: [Feature]) -> Map<Int, Origin> {
   }
 
   var found = Map<Int, Origin>()
+  found.reserve(all_features.sum(feature => feature.cells.size))
   for feature in all_features {
     for cell in feature.cells { found[cell] = origin_at(world, cell, feature.kind) }
   }
