@@ -53,9 +53,9 @@ The globe has 10 × resolution² + 2 cells. The same random numbers give much th
 
 | Resolution | Cells | Apart | Time on one core | Memory |
 |-:|-:|-:|-:|-:|
-| 96 | 92,162 | 80 km | 2 s | 50 MB |
+| 96 | 92,162 | 80 km | 2 s | 55 MB |
 | 256 | 655,362 | 30 km | 18 s | 300 MB |
-| 512 | 2,621,442 | 15 km | 88 s | 1 GB |
+| 512 | 2,621,442 | 15 km | 88 s | 1.1 GB |
 
 Those are for 12 plates. At resolution 96, a thousand plates take 6 s, and one for each cell takes 13 s and 600 MB.
 
