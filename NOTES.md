@@ -14,6 +14,9 @@ None.
 8. Every cell of a range or a trench is within 1,000 km and three cell spacings of its origin's place.
 9. An origin is where and when the boundary that its feature names was really colliding.
 10. A seed gives me the same terrain as before.
+11. From every land cell, water reaches the sea or its stand-in, and its level never rises on the way.
+12. The mouths' catchments add up to all the land, apart from a stand-in.
+13. All of a lake's water leaves by its outlet, and never comes back.
 
 ## Other rules
 - Every planet is the size of the Earth. The resolution can be up to 20,724, so that cells can be numbered in 32 bits, though memory runs out long before that.
@@ -29,3 +32,10 @@ None.
 - A range halves in about 45 million years once its collision is over. A trench ends with its collision.
 - No cell's height is 0: land is at least 1 m high, and sea at least 1 m deep.
 - Land is counted in cells, which differ a little in area. Their number is the share of land times the number of cells, rounded to the nearest, with a half rounded up.
+- A land cell's level is the least height that water must rise to, to get from there to the sea through neighbors. A sea cell's level is its height, and an inland sea is sea, however small. With no sea, the lowest cell stands in for it, with a level below all the others. Of cells that tie for lowest, that's the one with the lowest number. It still counts as land on the planet, but it's in no basin or river.
+- A lake is a connected group of cells whose level is above their height. They remain land, with their heights, and the coastlines don't go around them. Lakes are listed by their lowest cell numbers.
+- A cell with a neighbor of lower level is a spill, and drains to the neighbor of lowest level. Any other cell outside a lake drains to the neighbor of its own level that's fewest steps from a spill, counting through cells of that level, in lakes or not. A lake's outlet is the cell beside it, of its level, that's fewest such steps from a spill, so two lakes may share one. A lake's cell drains to the neighbor that's fewest steps from the outlet, going only through the lake. Every tie goes to the lower cell number.
+- For a catchment's area, every cell counts as an equal share of the globe. Each land cell whose catchment has at least the area asked for is in exactly one river, even in a lake.
+- Where rivers meet, the one that arrives with the greatest catchment goes on, and of those that tie, the one that arrives from the lower cell number. Rivers are listed by falling catchment, and then by the rising number of their last cells. A river's length is measured over the ground, along great circles, and includes its way through lakes.
+- Drainage is only worked out when it's asked for, so it adds nothing to the cost of making a planet. At any share of land, drainage and rivers take at most half as long as making the planet in 40 steps.
+- The demo draws each stretch of a river bolder the more land drains through it, and none across a lake. If rivers tie for longest, or lakes for most cells, it prints the first that's listed.
