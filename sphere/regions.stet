@@ -53,6 +53,46 @@ fn is_nearer(a: Waiting, b: Waiting) -> Bool {
   a.distance < b.distance or (a.distance == b.distance and a.cell < b.cell)
 }
 
+// Returns the fewest steps from any source to each cell, or none if there's no way there.
+// `can_step(from, to)` says whether a step between two neighbors is allowed.
+pub fn count_steps(
+  grid: Grid,
+  is_source: fn(Int) -> Bool,
+  can_step: fn(Int, Int) -> Bool,
+) -> List<Int?> {
+  var steps = List<Int?>.filled(grid.size(), none), waiting = Deque<(Int, Int)>()
+  for cell in 0..grid.size() {
+    if is_source(cell) {
+      steps[cell] = 0
+      waiting.push_back((cell, 0))
+    }
+  }
+
+  while waiting.pop_front() is some((from, taken)) {
+    for to in grid.neighbors(from) {
+      if steps[to] is none and can_step(from, to) {
+        steps[to] = taken + 1
+        waiting.push_back((to, taken + 1))
+      }
+    }
+  }
+
+  steps
+}
+
+// Returns the cell with the least key, apart from those that have none. A tie goes to the lower
+// number.
+pub fn least(cells: [u32], key_of: fn(Int) -> Int?) -> Int? {
+  var best: (Int, Int)? = none
+  for cell in cells {
+    key = key_of(cell) else continue
+    if best is some(held) and held <= (key, Int(cell)) { continue }
+    best = (key, Int(cell))
+  }
+
+  (try best).1
+}
+
 // Returns each connected group of cells that have the same label, apart from those that have none.
 pub fn groups<Label: Equal + Plain>(
   grid: Grid,

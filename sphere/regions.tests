@@ -30,6 +30,24 @@ test "a source doesn't jump over cells that it can't spread to" {
   }
 }
 
+test "a cell is one step farther than its nearest neighbor that leads to it" (seed: Int) {
+  grid = Grid.new(3)
+  labels = random_labels(grid, seed)
+  steps = count_steps(grid, cell => cell % 20 == 0, (from, to) => labels[from] == labels[to])
+  for cell, taken in steps {
+    ways = grid.neighbors(cell).filter(other => labels[other] == labels[cell])
+    nearest = ways.filter_map(other => steps[other]).min()
+    expect taken == if cell % 20 == 0 { some(0) } else { nearest.map(before => before + 1) }
+  }
+}
+
+test "the least cell has a key, and is the lower of two that tie" {
+  keys: List<Int?> = [none, 7, 5, 5, 6]
+  expect least([4, 3, 0, 2, 1], cell => keys[cell]) == 2
+  expect least([2, 3], cell => keys[cell]) == 2
+  expect least([0], cell => keys[cell]) is none
+}
+
 test "two polar caps are two groups, with an outline each" {
   grid = Grid.new(6)
   caps = grid.centers.map(center => if center.z.abs() > 0.7 { some(true) } else { none })
