@@ -41,3 +41,14 @@ pub fn Model.lake_around(self, cell: Int) -> List<Int> {
 }
 
 pub fn Model.outlet(self, lake: [Int]) -> Int { @nearest_a_spill(@beside(lake), @levels[lake[0]]) }
+
+pub fn Model.drains_to(self, cell: Int) -> Int? {
+  if @levels[cell] <= 0 { return none }
+  ring = @beside([cell])
+  if @is_spill(cell) { return ring.min_by(other => @levels[other]) }
+  lake = @lake_around(cell)
+  if lake.is_empty() { return @nearest_a_spill(ring, @levels[cell]) }
+  @ripples(@outlet(lake), other => lake.has(other))
+    .filter_map(ripple => ripple.first_where(other => ring.has(other)))
+    .first()
+}

@@ -1,0 +1,42 @@
+// Chooses the neighbor that each land cell drains to.
+
+import ../sphere/grid { Grid }
+import ../sphere/regions
+import ./lakes { Lake }
+import ./spills
+
+// Returns the cell that each one drains to, or none for the sea and its stand-in.
+pub fn find_all(grid: Grid, levels: [Int], from_spill: [Int?], all_lakes: [Lake]) -> List<Int?> {
+  lake_of = lakes.lake_of_each(grid.size(), all_lakes)
+  outlets = Set.of(all_lakes.map(lake => lake.outlet))
+  from_outlet = regions.count_steps(
+    grid,
+    cell => outlets.has(cell),
+    (from, to) => lake_of[to] is some(lake) and is_way_out(all_lakes, lake_of, lake, from),
+  )
+
+  List.filled_by(grid.size(), cell => {
+    if levels[cell] <= 0 { return none }
+    ring = grid.neighbors(cell)
+    next = if lake_of[cell] is some(lake) {
+      regions.least(ring, other => {
+        if is_way_out(all_lakes, lake_of, lake, other) { from_outlet[other] } else { none }
+      })
+    } else if spills.is_spill(grid, levels, cell) {
+      regions.least(ring, other => levels[other])
+    } else {
+      regions.least(ring, other => if levels[other] == levels[cell] {
+        from_spill[other]
+      } else {
+        none
+      })
+    }
+
+    some(next else panic("every land cell has somewhere to drain"))
+  })
+}
+
+// A lake's water only moves within the lake or into its own outlet, though another's may be nearer.
+fn is_way_out(all_lakes: [Lake], lake_of: [Int?], lake: Int, cell: Int) -> Bool {
+  lake_of[cell] == lake or all_lakes[lake].outlet == cell
+}
