@@ -15,6 +15,8 @@ import ./terrain/features
 import ./terrain/origins
 import ./terrain/planet
 import ./terrain/relief { Texture }
+import ./water/drainage
+import ./water/lakes
 
 pub type Planet = planet.Planet
 pub type Cell = planet.Cell
@@ -25,6 +27,9 @@ pub type Motion = boundaries.Motion
 pub type Feature = features.Feature
 pub type FeatureKind = features.FeatureKind
 pub type Origin = origins.Origin
+pub type Drainage = drainage.Drainage
+pub type Flow = drainage.Flow
+pub type Lake = lakes.Lake
 pub type Place = place.Place
 pub type InvalidPlace = place.InvalidPlace
 

@@ -237,6 +237,7 @@ fn expect_every_rule(world: Planet, land_in_255: u8) {
   expect_boundaries_where_plates_touch(world)
   expect_coasts_at_sea_level(world)
   expect_lines_face_the_right_way(world)
+  expect_all_water_drains(world)
 }
 
 test "any planet has the land that was asked for, and likely heights and ages" (small: Small) {
@@ -547,4 +548,83 @@ fn turned_back(spot: Place, plate: Plate, time: Int) -> Place {
   angle = -plate.speed() * F64(time) / 6371.0
   on_axis = pole * pole.dot(point)
   place.place_of(on_axis + (point - on_axis) * angle.cos() + pole.cross(point) * angle.sin())
+}
+
+test "all of any planet's water drains" (small: Small) { expect_all_water_drains(small.planet()) }
+
+fn expect_all_water_drains(world: Planet) {
+  drainage.expect_rules(world.drainage(), world.cells.map(cell => cell.height))
+}
+
+// The cases give places to the nearest hundredth of a degree.
+fn is_at(spot: Place, latitude: F64, longitude: F64) -> Bool {
+  (spot.latitude - latitude).abs() <= 0.005 and (spot.longitude - longitude).abs() <= 0.005
+}
+
+fn lake_at(water: Drainage, latitude: F64, longitude: F64) -> Lake {
+  water.lakes[water.flow_at(latitude, longitude)?.lake else panic("expected a lake")]
+}
+
+fn drained_land(water: Drainage) -> Int {
+  water.mouths.sum(mouth => water.flow_of(mouth)?.catchment else panic("a mouth is land"))
+}
+
+test "the usual planet has 115 lakes and 4,461 mouths" {
+  set_time_limit(120s)
+  world = make(usual, 2)
+  water = world.drainage()
+  expect water.lakes.size == 115 and water.lakes.sum(lake => lake.cells.size) == 879
+  expect water.mouths.size == 4461 and drained_land(water) == 27_649
+  expect world.cells.count(cell => cell.is_land()) == 27_649 and water.stand_in is none
+  expect fingerprint(world) == 2_819_108_364
+
+  // The largest lake's outlet is across the date line.
+  flow = try water.flow_at(26.60, -167.32)
+  largest = lake_at(water, 26.60, -167.32)
+  expect world.sample(26.60, -167.32).height == 699 and flow.level == 1060
+  expect largest == water.lakes.max_by(lake => lake.cells.size)
+  expect largest.cells.size == 311 and largest.depth == 361
+  expect is_at(world.cells[largest.outlet].center, 25.94, 178.84)
+  expect water.flow_of(largest.outlet)?.catchment == 718
+  expect is_at(world.cells[flow.mouth].center, 19.89, 173.86)
+
+  // This one has two spills beside it, and takes the lower number.
+  small = lake_at(water, 48.32, 14.63)
+  expect small.cells.size == 3 and small.level == 733 and small.outlet == 2292
+  expect is_on_rim(world, small, 2292) and is_on_rim(world, small, 2360)
+  expect steps_to_spill(water, 2292) == 0 and steps_to_spill(water, 2360) == 0
+
+  // This one takes a spill, and not a lower number that's some way from one.
+  large = lake_at(water, 18.49, -156.44)
+  expect large.cells.size == 108 and large.level == 622 and large.outlet == 46_780
+  expect is_on_rim(world, large, 46_780) and is_on_rim(world, large, 46_725)
+  expect steps_to_spill(water, 46_780) == 0 and steps_to_spill(water, 46_725) == 3
+
+  // This is a trench.
+  expect water.flow_at(6.1, -6.6) is none
+  expect water.flow_at(91.0, 0.0) fails InvalidPlace { .. }
+}
+
+fn is_on_rim(world: Planet, lake: Lake, cell: Int) -> Bool {
+  world.cells[cell].height == lake.level
+    and world.neighbors(cell).any(other => lake.cells.has(other))
+}
+
+fn steps_to_spill(water: Drainage, cell: Int) -> Int {
+  flow = water.flow_of(cell) else panic("expected land")
+  if water.flow_of(flow.drains_to)?.level != flow.level { return 0 }
+  1 + steps_to_spill(water, flow.drains_to)
+}
+
+test "with no sea, the lowest cell stands in for it" {
+  world = make(Settings { ..usual, resolution: 24, land_share: 1.0 }, 2)
+  water = world.drainage()
+  expect water.stand_in == 745 and is_at(world.cells[745].center, -9.39, 51.16)
+  expect water.flow_of(745) is none
+  expect water.lakes.size == 61 and water.mouths.size == 6 and drained_land(water) == 5761
+}
+
+test "with no land, there's nothing to drain" {
+  water = make(Settings { ..usual, resolution: 24, land_share: 0.0 }, 2).drainage()
+  expect water.lakes.is_empty() and water.mouths.is_empty() and water.stand_in is none
 }

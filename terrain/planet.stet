@@ -6,6 +6,7 @@ import ../geology/history { Boundary }
 import ../geology/plates { Plate }
 import ../sphere/grid { Grid }
 import ../sphere/place { InvalidPlace, Place, place_of, point_at }
+import ../water/drainage { Drainage }
 import ./coasts
 import ./features { Feature }
 import ./origins { Origin }
@@ -197,6 +198,11 @@ pub fn Planet.height_at(self, latitude: F64, longitude: F64) -> F64 fails Invali
 
   corners = @grid.triangle_around(point_at(latitude, longitude))
   corners.sum(((cell, weight)) => F64(@cells[cell].height) * weight)
+}
+
+// Works out where all the water goes. Each call does that afresh, so keep the result.
+pub fn Planet.drainage(self) -> Drainage {
+  drainage.work_out(@grid, @cells.map(cell => cell.height))
 }
 
 // Returns the five or six cells around this one, counterclockwise.

@@ -1,0 +1,68 @@
+// Where all of a planet's water goes.
+
+import ../sphere/grid { Grid }
+import ../sphere/place { InvalidPlace, point_at }
+import ./basins
+import ./courses
+import ./lakes { Lake }
+import ./levels
+import ./spills
+
+// What water does on a land cell. `drains_to` and `mouth` are positions in the planet's `cells`.
+pub data Flow {
+  // The least height that water must rise to, to get from here to the sea, in meters.
+  level: Int,
+  // The lake that it's part of, as a position in the drainage's `lakes`.
+  lake: Int?,
+  // One of its neighbors.
+  drains_to: Int,
+  // How many cells drain through it, itself included.
+  catchment: Int,
+  // The last land cell that its water passes.
+  mouth: Int,
+}
+
+pub type Drainage {
+  pub readonly lakes: List<Lake>,
+  // The cells that drain straight to the sea or its stand-in, in rising order.
+  pub readonly mouths: List<Int>,
+  // On a planet with no sea, the lowest cell takes its place.
+  pub readonly stand_in: Int?,
+  flows: List<Flow?>,
+  grid: Frozen<Grid>,
+}
+
+pub fn work_out(take grid: Frozen<Grid>, heights: [Int]) -> Drainage {
+  all_levels = levels.find_all(grid, heights)
+  from_spill = spills.steps_from(grid, all_levels)
+  all_lakes = lakes.find_all(grid, heights, all_levels, from_spill)
+  lake_of = lakes.lake_of_each(grid.size(), all_lakes)
+  all_courses = courses.find_all(grid, all_levels, from_spill, all_lakes)
+  all_basins = basins.find_all(grid, all_courses)
+  flows = List.filled_by(grid.size(), cell => {
+    some(Flow {
+      level: all_levels[cell],
+      lake: lake_of[cell],
+      drains_to: try all_courses[cell],
+      catchment: all_basins.catchments[cell],
+      mouth: all_basins.mouths[cell],
+    })
+  })
+
+  mouths = List.filled_by(flows.size, cell => cell).filter(cell => flows[cell]?.mouth == cell)
+  Drainage { lakes: all_lakes, mouths, stand_in: levels.stand_in(heights), flows, grid }
+}
+
+// Returns what water does at a latitude and longitude, or none on the sea or its stand-in.
+pub fn Drainage.flow_at(self, latitude: F64, longitude: F64) -> Flow? fails InvalidPlace {
+  @flow_of(@grid.nearest(point_at(latitude, longitude)))
+}
+
+// Like `flow_at`, but takes a position in the planet's `cells`.
+pub fn Drainage.flow_of(self, cell: Int) -> Flow? {
+  require 0 <= cell < @cell_count()
+
+  @flows[cell]
+}
+
+pub fn Drainage.cell_count(self) -> Size { @flows.size }

@@ -1,0 +1,44 @@
+import ./terrains { Drawn, Terrain }
+
+test "the rules hold on ground that's full of ties" (drawn: Drawn) {
+  Terrain { grid, heights } = drawn.terrain()
+  expect_rules(work_out(Frozen.of(grid), heights), heights)
+}
+
+// The rules that must always hold, found by following the water from every cell.
+pub fn expect_rules(water: Drainage, heights: [Int]) {
+  expect (water.stand_in is none) == heights.any(height => height < 0)
+  for cell, height in heights {
+    expect (water.flow_of(cell) is none) == (height < 0 or water.stand_in == cell)
+    flow = water.flow_of(cell) else continue
+    way = way_from(water, cell)
+    expect way.map(passed => -flow_on_land(water, passed).level).is_sorted()
+    expect way.last() == flow.mouth and water.mouths.has(flow.mouth)
+    expect flow.level >= height and (flow.lake is not none) == (flow.level > height)
+
+    lake = flow.lake else continue
+    left_at = way.find_where(passed => flow_on_land(water, passed).lake != lake)
+      else panic("expected the water to leave its lake")
+    expect way[left_at] == water.lakes[lake].outlet
+    expect way[left_at..].all(passed => flow_on_land(water, passed).lake != lake)
+  }
+
+  land = heights.count(height => height > 0) - Int(water.stand_in is not none)
+  expect water.mouths.sum(mouth => flow_on_land(water, mouth).catchment) == land
+}
+
+fn flow_on_land(water: Drainage, cell: Int) -> Flow {
+  water.flow_of(cell) else panic("expected land")
+}
+
+// Returns the land cells that the water passes.
+fn way_from(water: Drainage, source: Int) -> List<Int> {
+  var way = List<Int>(), cell = source
+  while water.flow_of(cell) is some(flow) {
+    expect way.size < water.cell_count() and water.grid.neighbors(cell).has(u32(flow.drains_to))
+    way.push(cell)
+    cell = flow.drains_to
+  }
+
+  way
+}
