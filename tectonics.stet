@@ -17,6 +17,7 @@ import ./terrain/planet
 import ./terrain/relief { Texture }
 import ./water/drainage
 import ./water/lakes
+import ./water/rivers
 
 pub type Planet = planet.Planet
 pub type Cell = planet.Cell
@@ -30,6 +31,9 @@ pub type Origin = origins.Origin
 pub type Drainage = drainage.Drainage
 pub type Flow = drainage.Flow
 pub type Lake = lakes.Lake
+pub type Rivers = rivers.Rivers
+pub type River = rivers.River
+pub type InvalidArea = drainage.InvalidArea
 pub type Place = place.Place
 pub type InvalidPlace = place.InvalidPlace
 

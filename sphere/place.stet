@@ -51,6 +51,11 @@ pub fn on_globe(direction: Vector) -> Vector { direction / direction.length() }
 // Measures in a straight line, which is within 0.1% of the way over the ground up to 900 km.
 pub fn km_between(a: Vector, b: Vector) -> F64 { (a - b).length() * radius_km }
 
+// Measures along a great circle. Only the directions matter, so their lengths needn't be 1.
+pub fn km_over_ground(a: Vector, b: Vector) -> F64 {
+  a.cross(b).length().atan2(a.dot(b)) * radius_km
+}
+
 // Every part of the globe is equally likely.
 pub fn random_point(edit rng: random.Rng) -> Vector {
   z = 2.0 * rng.float() - 1.0

@@ -1,11 +1,13 @@
 // Where all of a planet's water goes.
 
+import math { pi }
 import ../sphere/grid { Grid }
-import ../sphere/place { InvalidPlace, point_at }
+import ../sphere/place { InvalidPlace, point_at, radius_km }
 import ./basins
 import ./courses
 import ./lakes { Lake }
 import ./levels
+import ./rivers { Rivers }
 import ./spills
 
 // What water does on a land cell. `drains_to` and `mouth` are positions in the planet's `cells`.
@@ -30,9 +32,18 @@ pub type Drainage {
   pub readonly stand_in: Int?,
   flows: List<Flow?>,
   grid: Frozen<Grid>,
+  heights: List<Int>,
 }
 
-pub fn work_out(take grid: Frozen<Grid>, heights: [Int]) -> Drainage {
+pub data InvalidArea { area: F64 }
+
+InvalidArea is Shown {
+  fn text(self) -> Text {
+    "a river's least area has to be finite and at least 0, not {@area}"
+  }
+}
+
+pub fn work_out(take grid: Frozen<Grid>, take heights: List<Int>) -> Drainage {
   all_levels = levels.find_all(grid, heights)
   from_spill = spills.steps_from(grid, all_levels)
   all_lakes = lakes.find_all(grid, heights, all_levels, from_spill)
@@ -50,7 +61,7 @@ pub fn work_out(take grid: Frozen<Grid>, heights: [Int]) -> Drainage {
   })
 
   mouths = List.filled_by(flows.size, cell => cell).filter(cell => flows[cell]?.mouth == cell)
-  Drainage { lakes: all_lakes, mouths, stand_in: levels.stand_in(heights), flows, grid }
+  Drainage { lakes: all_lakes, mouths, stand_in: levels.stand_in(heights), flows, grid, heights }
 }
 
 // Returns what water does at a latitude and longitude, or none on the sea or its stand-in.
@@ -66,3 +77,14 @@ pub fn Drainage.flow_of(self, cell: Int) -> Flow? {
 }
 
 pub fn Drainage.cell_count(self) -> Size { @flows.size }
+
+// Returns the area of this many cells in km², with each as an equal share of the globe.
+pub fn Drainage.area_of(self, catchment: Int) -> F64 {
+  F64(catchment) * 4.0 * pi * radius_km * radius_km / F64(@cell_count())
+}
+
+// Returns the rivers made by the cells whose catchments have at least this area, in km².
+pub fn Drainage.rivers(self, least_area: F64) -> Rivers fails InvalidArea {
+  if least_area < 0.0 or not least_area.is_finite() { fail InvalidArea { area: least_area } }
+  rivers.find_all(@grid, @heights, @flows, catchment => @area_of(catchment) >= least_area)
+}

@@ -1,0 +1,84 @@
+// Joins the cells that drain enough land into rivers.
+
+import ../sphere/grid { Grid }
+import ../sphere/place { Place, km_over_ground, place_of }
+import ../sphere/regions { Edge }
+import ../terrain/coasts
+import ./drainage { Flow }
+
+pub data River {
+  // From the source down, as positions in the planet's `cells`. Some may be in lakes.
+  cells: List<Int>,
+  // Its last cell's.
+  catchment: Int,
+  // The river that it ends in, as a position in `all`, or none if it gets to the sea or its
+  // stand-in.
+  joins: Int?,
+  // Its cells' centers, and then a point on the coastline. If it joins a river or gets to the
+  // stand-in, that last point is the next cell's center.
+  line: List<Place>,
+  // Its line's, in km.
+  length: F64,
+}
+
+pub type Rivers {
+  // By falling catchment, and then by the numbers of their last cells.
+  pub readonly all: List<River>,
+  river_of_each: List<Int?>,
+}
+
+// Returns the river that a cell is in, as a position in `all`.
+pub fn Rivers.river_of(self, cell: Int) -> Int? {
+  require 0 <= cell < @cell_count()
+
+  @river_of_each[cell]
+}
+
+pub fn Rivers.cell_count(self) -> Size { @river_of_each.size }
+
+// A river as it's followed up from its last cell.
+data Branch { upstream: List<Int>, joins: Int? }
+
+// `is_enough` says whether a catchment makes a river.
+pub fn find_all(grid: Grid, heights: [Int], flows: [Flow?], is_enough: fn(Int) -> Bool) -> Rivers {
+  var cells = List.filled_by(flows.size, cell => cell)
+  cells.retain(cell => flows[cell] is some(flow) and is_enough(flow.catchment))
+  cells.sort_by_int(cell => -flow_on(flows, cell).catchment)
+
+  // In that order, a cell comes after the one that it drains to, and the first to arrive at a cell
+  // is the one that goes on. The rivers are also started in the order that they're listed in.
+  var branches = List<Branch>(), river_of_each = List<Int?>.filled(flows.size, none)
+  for cell in cells {
+    next = flow_on(flows, cell).drains_to
+    if river_of_each[next] is some(number) and branches[number].upstream.last() == next {
+      branches[number].upstream.push(cell)
+      river_of_each[cell] = number
+    } else {
+      branches.push(Branch { upstream: [cell], joins: river_of_each[next] })
+      river_of_each[cell] = branches.size - 1
+    }
+  }
+
+  Rivers { all: branches.map(branch => river_along(grid, heights, flows, branch)), river_of_each }
+}
+
+fn flow_on(flows: [Flow?], cell: Int) -> Flow { flows[cell] else panic("a river is on land") }
+
+fn river_along(grid: Grid, heights: [Int], flows: [Flow?], branch: Branch) -> River {
+  cells = branch.upstream.reversed()
+  last = branch.upstream[0]
+  Flow { catchment, drains_to, .. } = flow_on(flows, last)
+
+  var points = cells.map(cell => grid.centers[cell])
+  points.push(
+    if heights[drains_to] > 0 {
+      grid.centers[drains_to]
+    } else {
+      coasts.shore_on(grid, heights, Edge { inside: u32(last), outside: u32(drains_to) })
+    }
+  )
+
+  var length = 0.0
+  for at in 1..points.size { length += km_over_ground(points[at - 1], points[at]) }
+  River { cells, catchment, joins: branch.joins, line: points.map(place_of), length }
+}

@@ -1,0 +1,84 @@
+import ../sphere/place { point_at }
+import ./drainage { Drainage }
+import ./terrains { Drawn, Terrain }
+
+type FewCells = Int where 0 <= it <= 6
+
+test "the rivers follow the rules on ground that's full of ties" (drawn: Drawn, least: FewCells) {
+  Terrain { grid, heights } = drawn.terrain()
+  water = drainage.work_out(Frozen.of(grid), heights)
+
+  // A catchment with just the area that's asked for is enough.
+  found = water.rivers(water.area_of(least))
+  for cell in 0..grid.size() {
+    is_enough = water.flow_of(cell) is some(flow) and flow.catchment >= least
+    expect found.all.sum(river => river.cells.count(other => other == cell)) == Int(is_enough)
+    expect found.river_of(cell) == found.all.find_where(river => river.cells.has(cell))
+  }
+
+  for river in found.all {
+    for at in 1..river.cells.size {
+      expect greatest_into(grid, water, river.cells[at]) == river.cells[at - 1]
+    }
+
+    if greatest_into(grid, water, river.cells[0]) is some(above) {
+      expect found.river_of(above) is none
+    }
+
+    last = try river.cells.last()
+    flow = try water.flow_of(last)
+    expect river.catchment == flow.catchment and river.joins == found.river_of(flow.drains_to)
+    expect (river.joins is none) == (flow.mouth == last)
+    expect river.joins is none or greatest_into(grid, water, flow.drains_to) != last
+  }
+
+  expect found.all.map(river => (-river.catchment, river.cells[river.cells.size - 1])).is_sorted()
+}
+
+fn greatest_into(grid: Grid, water: Drainage, cell: Int) -> Int? {
+  List
+    .filled_by(grid.size(), other => other)
+    .filter(other => water.flow_of(other)?.drains_to == cell)
+    .max_by(other => (water.flow_of(other)?.catchment else 0, -other))
+}
+
+test "a line goes through the centers, and ends at the coast or the next center" (drawn: Drawn) {
+  Terrain { grid, heights } = drawn.terrain()
+  water = drainage.work_out(Frozen.of(grid), heights)
+  shores = coasts.trace_all(grid, heights).flat_map(line => line)
+  for river in water.rivers(0.0).all {
+    expect river.line[..river.line.size - 1]
+      == river.cells.map(cell => place_of(grid.centers[cell]))
+
+    (last, end) = (try river.cells.last(), try river.line.last())
+    next = (try water.flow_of(last)).drains_to
+    if river.joins is not none or water.stand_in == next {
+      expect end == place_of(grid.centers[next])
+    } else {
+      (land, sea) = (river.line[river.line.size - 2], place_of(grid.centers[next]))
+      expect shores.has(end) and (km_along([land, end, sea])).is_near(km_along([land, sea]), 1e-3)
+    }
+
+    expect river.length.is_near(km_along(river.line), 1e-3)
+  }
+}
+
+// This goes by the chords, which the code doesn't.
+fn km_along(line: [Place]) -> F64 {
+  points = line.map(spot => point_at(spot.latitude, spot.longitude))
+  List
+    .filled_by(points.size - 1, at => (points[at + 1] - points[at]).length())
+    .sum(chord => 2.0 * (chord / 2.0).asin() * 6371.0)
+}
+
+test "an area that's negative or isn't finite is refused" {
+  Terrain { grid, heights } = terrains.rings([50, -100])
+  water = drainage.work_out(Frozen.of(grid), heights)
+  bad = each(-1.0, -1e-300, F64.nan(), F64.infinity(), -F64.infinity())
+  expect water.rivers(bad) fails drainage.InvalidArea { .. }
+  expect water.rivers(each(0.0, -0.0)).all.size == 1
+  expect water.rivers(F64.max_value()).all.is_empty()
+
+  refusal: Text = "{water.rivers(-1.0).all.size}" catch e { "{e}" }
+  expect refusal == "a river's least area has to be finite and at least 0, not -1"
+}
