@@ -13,6 +13,8 @@ cat report
 grep -qx '524,290 of 655,362 cells are land' report
 grep -q '^Highest: .* in a range where plates .* rising, .* [0-9][0-9]* million years ago$' report
 grep -q '^Deepest: .* in a trench where plates' report
+grep -q '^Longest river: ' report
+grep -q '^Largest lake: ' report
 for map in relief ages plates; do
   [ "$(wc -c < $map.bmp)" -eq $((54 + 4 * 200 * 100)) ]
 done
@@ -21,3 +23,22 @@ done
 ./demo --seed 2 --rows 10 > report
 cat report
 grep -q '^Highest: 9,076 m at 9.1, 85.1, .* plates 9 and 11 collided. The range is still rising, ' report
+grep -qx 'Longest river: 3,209 km from .* to .*' report
+grep -qx 'Largest lake: 311 cells at a level of 1,060 m, up to 361 m deep, with its outlet at 25.9, 178.8' report
+
+# No catchment is this large, and a bad area is refused before any map is saved.
+./demo --seed 2 --rows 10 --river-area 5000000 > report
+[ "$(grep -c '^Longest river' report)" -eq 0 ]
+rm ./*.bmp
+status=0
+./demo --resolution 4 --river-area=-1 2> refusal || status=$?
+[ $status -eq 1 ]
+grep -q 'least area has to be finite and at least 0, not -1' refusal
+[ ! -e relief.bmp ]
+
+# With no land, there's no river or lake to print, and the maps are still saved.
+./demo --seed 2 --resolution 24 --land 0 --rows 10 > report
+[ "$(grep -c -e river -e lake report)" -eq 0 ]
+for map in relief ages plates; do
+  [ "$(wc -c < $map.bmp)" -eq $((54 + 4 * 20 * 10)) ]
+done
