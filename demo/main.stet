@@ -53,7 +53,7 @@ fn main() -> u8 {
     Console.print("Largest lake: {describe_lake(planet, largest)}")
   }
 
-  io.save("relief.bmp", maps.relief(planet, options.rows).bmp())
+  io.save("relief.bmp", maps.relief(planet, water, rivers, options.rows).bmp())
   io.save("ages.bmp", maps.ages(planet, options.rows).bmp())
   io.save("plates.bmp", maps.plates(planet, options.rows).bmp())
   0

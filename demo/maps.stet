@@ -1,6 +1,6 @@
 // Draws maps of a planet.
 
-import tectonics { Motion, Planet }
+import tectonics { Drainage, Motion, Planet, River }
 import ./picture { Color, Picture, color }
 
 const sea_colors: List<(F64, u32)> = [
@@ -28,8 +28,42 @@ const age_colors: List<(F64, u32)> = [
   (200.0, 0x3f2d7a),
 ]
 
+const lake_color: u32 = 0x5fb0e0
+const river_color: u32 = 0x1c55c8
+
+// The terrain, with its lakes and rivers.
+pub fn relief(planet: Planet, water: Drainage, rivers: [River], rows: Size) -> Picture {
+  var map = terrain(planet, rows)
+  for river in rivers { draw_river(edit map, water, river) }
+
+  // The lakes go on top, so that a river stops at the very shore.
+  map.paint_over(place => {
+    _ = try water.flow_at(place.latitude, place.longitude)?.lake
+    color(lake_color)
+  })
+
+  map
+}
+
+fn draw_river(edit map: Picture, water: Drainage, river: River) {
+  for at, cell in river.cells {
+    flow = water.flow_of(cell) else panic("a river is on land")
+
+    // A bold river would show on both sides of a narrow lake.
+    if flow.lake is not none and water.flow_of(flow.drains_to)?.lake == flow.lake { continue }
+    map.draw_line(
+      river.line[at..at + 2],
+      color(river_color),
+      radius_for(water.area_of(flow.catchment)),
+    )
+  }
+}
+
+// In pixels. A river that drains 100,000 km² is a pixel wide, and it doubles for 16 times the area.
+fn radius_for(area: F64) -> F64 { 0.5 * (area / 100_000.0).pow(0.25) }
+
 // Heights, lit from the northwest.
-pub fn relief(planet: Planet, rows: Size) -> Picture {
+fn terrain(planet: Planet, rows: Size) -> Picture {
   picture.paint(rows, place => {
     height = planet.height_at(place.latitude, place.longitude)
     slope = height - planet.height_at(min(place.latitude + 0.3, 90.0), place.longitude - 0.3)

@@ -21,17 +21,28 @@ pub type Picture { width: Size, height: Size, pixels: List<Color> }
 
 pub fn paint<E>(height: Size, color_at: fn(Place) -> Color fails E) -> Picture fails E {
   width = 2 * height
-  degrees = 180.0 / F64(height)
-  pixels = List.filled_by(width * height, at => {
-    latitude = (F64(at / width) + 0.5) * degrees - 90.0
-    color_at(Place { latitude, longitude: (F64(at % width) + 0.5) * degrees - 180.0 })
-  })
-
+  pixels = List.filled_by(width * height, at => color_at(middle_of(at, height)))
   Picture { width, height, pixels }
 }
 
-// Joins each place to the next by the shorter way around the globe.
-pub fn Picture.draw_line(edit self, line: [Place], ink: Color) {
+// Leaves a pixel as it is where `color_at` gives none.
+pub fn Picture.paint_over<E>(edit self, color_at: fn(Place) -> Color? fails E) fails E {
+  for at in 0..@pixels.size {
+    if color_at(middle_of(at, @height)) is some(ink) { @pixels[at] = ink }
+  }
+}
+
+fn middle_of(pixel: Int, height: Size) -> Place {
+  (width, degrees) = (2 * height, 180.0 / F64(height))
+  Place {
+    latitude: (F64(pixel / width) + 0.5) * degrees - 90.0,
+    longitude: (F64(pixel % width) + 0.5) * degrees - 180.0,
+  }
+}
+
+// Joins each place to the next by the shorter way around the globe. The line is never less than a
+// pixel wide, and also covers those whose middles are within `radius` pixels of it.
+pub fn Picture.draw_line(edit self, line: [Place], ink: Color, radius: F64 = 0.0) {
   pixels_per_degree = F64(@height) / 180.0
   for at in 1..line.size {
     start = line[at - 1]
@@ -43,6 +54,19 @@ pub fn Picture.draw_line(edit self, line: [Place], ink: Color) {
       y = (start.latitude + north * along + 90.0) * pixels_per_degree
       x = (start.longitude + east * along + 180.0).floor_mod(360.0) * pixels_per_degree
       @pixels[y.to_int_clamped(0, @height - 1) * @width + x.to_int_clamped(0, @width - 1)] = ink
+      @draw_disk(x, y, radius, ink)
+    }
+  }
+}
+
+fn Picture.draw_disk(edit self, x: F64, y: F64, radius: F64, ink: Color) {
+  reach = radius.ceil().to_int_clamped(0, @width)
+  (middle_column, middle_row) = (x.to_int_clamped(0, @width), y.to_int_clamped(0, @height))
+  for row in max(middle_row - reach, 0)..=min(middle_row + reach, @height - 1) {
+    for column in middle_column - reach..=middle_column + reach {
+      if (F64(column) + 0.5 - x).hypot(F64(row) + 0.5 - y) < radius {
+        @pixels[row * @width + column.floor_mod(@width)] = ink
+      }
     }
   }
 }

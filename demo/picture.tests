@@ -7,3 +7,11 @@ test "a line over the date line goes off one side and comes back on the other" {
   inked = List.filled_by(map.pixels.size, at => at).filter(at => map.pixels[at] == color(1))
   expect inked == [0, 34, 35]
 }
+
+test "a bold line spreads over the date line, but not past a pole" {
+  var map = paint(18, _ => color(0))
+  spot = Place { latitude: -85.0, longitude: 175.0 }
+  map.draw_line([spot, spot], color(1), 1.2)
+  inked = List.filled_by(map.pixels.size, at => at).filter(at => map.pixels[at] == color(1))
+  expect inked == [0, 34, 35, 71]
+}
