@@ -60,8 +60,18 @@ pub fn count_steps(
   is_source: fn(Int) -> Bool,
   can_step: fn(Int, Int) -> Bool,
 ) -> List<Int?> {
+  claim result.size == grid.size()
+
+  claim are_steps_taken(result, is_source, can_step)
+
   var steps = List<Int?>.filled(grid.size(), none), waiting = Deque<(Int, Int)>()
   for cell in 0..grid.size() {
+    invariant steps.size == grid.size()
+      and every other, held in steps { held is none or is_source(other) }
+    invariant every entry in waiting {
+      0 <= entry.0 < steps.size and steps[entry.0] == 0 and entry.1 == 0
+    }
+
     if is_source(cell) {
       steps[cell] = 0
       waiting.push_back((cell, 0))
@@ -69,7 +79,14 @@ pub fn count_steps(
   }
 
   while waiting.pop_front() is some((from, taken)) {
+    invariant steps.size == grid.size() and are_steps_taken(steps, is_source, can_step)
+    invariant every entry in waiting { 0 <= entry.0 < steps.size and steps[entry.0] == entry.1 }
+
     for to in grid.neighbors(from) {
+      invariant steps.size == grid.size() and are_steps_taken(steps, is_source, can_step)
+      invariant every entry in waiting { 0 <= entry.0 < steps.size and steps[entry.0] == entry.1 }
+      invariant steps[from] == taken
+
       if steps[to] is none and can_step(from, to) {
         steps[to] = taken + 1
         waiting.push_back((to, taken + 1))
@@ -80,11 +97,46 @@ pub fn count_steps(
   steps
 }
 
+// Each cell that has been reached is a source, or is one step on from another.
+pub spec fn are_steps_taken(
+  steps: [Int?],
+  is_source: fn(Int) -> Bool,
+  can_step: fn(Int, Int) -> Bool,
+) -> Bool {
+  every to, held in steps {
+    if held is some(taken) {
+      is_source(to) or any from, before in steps {
+        can_step(from, to) and before is some(fewer) and fewer + 1 == taken
+      }
+    }
+  }
+}
+
 // Returns the cell with the least key, apart from those that have none. A tie goes to the lower
 // number.
 pub fn least(cells: [u32], key_of: fn(Int) -> Int?) -> Int? {
+  claim if result is some(chosen) {
+    any cell in cells { Int(cell) == chosen }
+      and key_of(chosen) is some(lowest)
+      and every cell in cells {
+        if key_of(cell) is some(key) { lowest < key or (lowest == key and chosen <= cell) }
+      }
+  } else {
+    every cell in cells { key_of(cell) is none }
+  }
+
   var best: (Int, Int)? = none
-  for cell in cells {
+  for at, cell in cells {
+    invariant if best is some((lowest, chosen)) {
+      any other in cells { Int(other) == chosen }
+        and key_of(chosen) == lowest
+        and every other in cells[..at] {
+          if key_of(other) is some(key) { lowest < key or (lowest == key and chosen <= other) }
+        }
+    } else {
+      every other in cells[..at] { key_of(other) is none }
+    }
+
     key = key_of(cell) else continue
     if best is some(held) and held <= (key, Int(cell)) { continue }
     best = (key, Int(cell))

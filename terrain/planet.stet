@@ -202,6 +202,15 @@ pub fn Planet.height_at(self, latitude: F64, longitude: F64) -> F64 fails Invali
 
 // Works out where all the water goes. Each call does that afresh, so keep the result.
 pub fn Planet.drainage(self) -> Drainage {
+  claim result.cell_count() == @cells.size
+  claim every number, cell in @cells {
+    (result.flow_of(number) is none) == (not cell.is_land() or result.stand_in == number)
+  }
+
+  claim every number, cell in @cells {
+    if result.flow_of(number) is some(flow) { flow.level >= cell.height }
+  }
+
   drainage.work_out(@grid, @cells.map(cell => cell.height))
 }
 

@@ -7,6 +7,31 @@ import ./spills
 
 // Returns the cell that each one drains to, or none for the sea and its stand-in.
 pub fn find_all(grid: Grid, levels: [Int], from_spill: [Int?], all_lakes: [Lake]) -> List<Int?> {
+  proved require levels.size == grid.size()
+  proved require every lake in all_lakes {
+    0 <= lake.outlet < levels.size
+      and levels[lake.outlet] == lake.level
+      and every cell in lake.cells { 0 <= cell < levels.size and levels[cell] == lake.level }
+  }
+
+  spec lake_at = lakes.lake_of_each(grid.size(), all_lakes)
+
+  claim result.size == levels.size
+  claim every cell, course in result {
+    if course is some(next) {
+      levels[cell] > 0
+        and any other in grid.neighbors(cell) { Int(other) == next }
+        and if 0 <= next < levels.size {
+          levels[next] <= levels[cell]
+            and if lake_at[cell] is some(lake) {
+              lake_at[next] == lake or all_lakes[lake].outlet == next
+            }
+        }
+    } else {
+      levels[cell] <= 0
+    }
+  }
+
   lake_of = lakes.lake_of_each(grid.size(), all_lakes)
   outlets = Set.of(all_lakes.map(lake => lake.outlet))
   from_outlet = regions.count_steps(
@@ -25,10 +50,8 @@ pub fn find_all(grid: Grid, levels: [Int], from_spill: [Int?], all_lakes: [Lake]
     } else if spills.is_spill(grid, levels, cell) {
       regions.least(ring, other => levels[other])
     } else {
-      regions.least(ring, other => if levels[other] == levels[cell] {
-        from_spill[other]
-      } else {
-        none
+      regions.least(ring, other => {
+        if levels[other] == levels[cell] { from_spill[other] } else { none }
       })
     }
 

@@ -1,5 +1,7 @@
 // Where all of a planet's water goes.
 
+part journeys
+
 import math { pi }
 import ../sphere/grid { Grid }
 import ../sphere/place { InvalidPlace, point_at, radius_km }
@@ -34,6 +36,59 @@ pub type Drainage {
   grid: Frozen<Grid>,
   heights: List<Int>,
 }
+  claim @flows.size == @heights.size
+
+  // Just the sea and its stand-in have no flow.
+  claim every cell, held in @flows { (held is none) == (@heights[cell] <= 0 or @stand_in == cell) }
+
+  claim every cell, held in @flows {
+    if held is some(flow) {
+      flow.level >= @heights[cell]
+        and any other in @grid.neighbors(cell) { Int(other) == flow.drains_to }
+    }
+  }
+
+  claim runs_downstream(@flows)
+
+  // A lake's water only goes to another of its cells, or to its outlet.
+  claim every cell, held in @flows {
+    if held is some(flow) and flow.lake is some(number) {
+      0 <= number < @lakes.size
+        and @lakes[number].cells.has(cell)
+        and flow.level == @lakes[number].level
+        and flow.level > @heights[cell]
+        and (@flows[flow.drains_to]?.lake == number or flow.drains_to == @lakes[number].outlet)
+    }
+  }
+
+  claim every lake in @lakes {
+    0 <= lake.outlet < @flows.size and @flows[lake.outlet]?.lake is none
+  }
+
+  claim every cell: Int {
+    @mouths.has(cell) == (0 <= cell < @flows.size and @flows[cell]?.mouth == cell)
+  }
+  claim @mouths.sum(mouth => @flows[mouth]?.catchment else 0)
+    == @flows.count(flow => flow is not none)
+
+// With each step, the level never rises, the catchment grows and the mouth stays the same. The
+// mouth is the cell that the water leaves the land from.
+pub spec fn runs_downstream(flows: [Flow?]) -> Bool {
+  every cell, held in flows {
+    if held is some(flow) {
+      0 <= flow.drains_to < flows.size
+        and flow.catchment >= 1
+        and if flows[flow.drains_to] is some(next) {
+          next.level <= flow.level
+            and next.catchment > flow.catchment
+            and next.mouth == flow.mouth
+            and flow.mouth != cell
+        } else {
+          flow.mouth == cell
+        }
+    }
+  }
+}
 
 pub data InvalidArea { area: F64 }
 
@@ -44,6 +99,9 @@ InvalidArea is Shown {
 }
 
 pub fn work_out(take grid: Frozen<Grid>, take heights: List<Int>) -> Drainage {
+  require heights.size == grid.size()
+  claim result.heights == heights and result.stand_in == levels.stand_in(heights)
+
   all_levels = levels.find_all(grid, heights)
   from_spill = spills.steps_from(grid, all_levels)
   all_lakes = lakes.find_all(grid, heights, all_levels, from_spill)
@@ -60,12 +118,27 @@ pub fn work_out(take grid: Frozen<Grid>, take heights: List<Int>) -> Drainage {
     })
   })
 
-  mouths = List.filled_by(flows.size, cell => cell).filter(cell => flows[cell]?.mouth == cell)
+  var mouths = List<Int>()
+  for cell, flow in flows {
+    invariant every other: Int {
+      mouths.has(other) == (0 <= other < cell and flows[other]?.mouth == other)
+    }
+
+    invariant mouths.sum(mouth => flows[mouth]?.catchment else 0)
+      == range_list(0, cell).sum(other => all_basins.at_mouth(all_courses, other))
+    invariant flows[..cell].count(held => held is not none)
+      == all_courses[..cell].count(course => course is not none)
+
+    if flow?.mouth == cell { mouths.push(cell) }
+  }
+
   Drainage { lakes: all_lakes, mouths, stand_in: levels.stand_in(heights), flows, grid, heights }
 }
 
 // Returns what water does at a latitude and longitude, or none on the sea or its stand-in.
 pub fn Drainage.flow_at(self, latitude: F64, longitude: F64) -> Flow? fails InvalidPlace {
+  claim succeeds == place.is_on_globe(latitude, longitude)
+
   @flow_of(@grid.nearest(point_at(latitude, longitude)))
 }
 
@@ -85,6 +158,14 @@ pub fn Drainage.area_of(self, catchment: Int) -> F64 {
 
 // Returns the rivers made by the cells whose catchments have at least this area, in km².
 pub fn Drainage.rivers(self, least_area: F64) -> Rivers fails InvalidArea {
+  claim succeeds == (least_area >= 0.0 and least_area.is_finite())
+  claim if succeeds {
+    result.cell_count() == @cell_count() and every cell, held in @flows {
+      (result.river_of(cell) is not none)
+        == (held is some(flow) and @area_of(flow.catchment) >= least_area)
+    }
+  }
+
   if least_area < 0.0 or not least_area.is_finite() { fail InvalidArea { area: least_area } }
   rivers.find_all(@grid, @heights, @flows, catchment => @area_of(catchment) >= least_area)
 }

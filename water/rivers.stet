@@ -26,6 +26,16 @@ pub type Rivers {
   pub readonly all: List<River>,
   river_of_each: List<Int?>,
 }
+  // A cell is in just the river that's given for it.
+  claim every number, river in @all {
+    every cell in river.cells {
+      0 <= cell < @river_of_each.size and @river_of_each[cell] == number
+    }
+  }
+
+  claim every cell, held in @river_of_each {
+    if held is some(number) { 0 <= number < @all.size and @all[number].cells.has(cell) }
+  }
 
 // Returns the river that a cell is in, as a position in `all`.
 pub fn Rivers.river_of(self, cell: Int) -> Int? {
@@ -41,6 +51,16 @@ data Branch { upstream: List<Int>, joins: Int? }
 
 // `is_enough` says whether a catchment makes a river.
 pub fn find_all(grid: Grid, heights: [Int], flows: [Flow?], is_enough: fn(Int) -> Bool) -> Rivers {
+  claim result.river_of_each.size == flows.size
+  claim every cell, held in flows {
+    (result.river_of_each[cell] is not none) == (held is some(flow) and is_enough(flow.catchment))
+  }
+
+  // Each of a river's cells drains to the next.
+  claim every river in result.all {
+    every at in 1..river.cells.size { flows[river.cells[at - 1]]?.drains_to == river.cells[at] }
+  }
+
   var cells = List.filled_by(flows.size, cell => cell)
   cells.retain(cell => flows[cell] is some(flow) and is_enough(flow.catchment))
   cells.sort_by_int(cell => -flow_on(flows, cell).catchment)
@@ -48,7 +68,29 @@ pub fn find_all(grid: Grid, heights: [Int], flows: [Flow?], is_enough: fn(Int) -
   // In that order, a cell comes after the one that it drains to, and the first to arrive at a cell
   // is the one that goes on. The rivers are also started in the order that they're listed in.
   var branches = List<Branch>(), river_of_each = List<Int?>.filled(flows.size, none)
-  for cell in cells {
+  prove every later in 0..cells.size {
+    every earlier in 0..later { cells[earlier] != cells[later] }
+  }
+
+  for at, cell in cells {
+    invariant river_of_each.size == flows.size
+    invariant every other, held in river_of_each { (held is not none) == cells[..at].has(other) }
+    invariant every number, branch in branches {
+      every other in branch.upstream { 0 <= other < flows.size and river_of_each[other] == number }
+    }
+
+    invariant every other, held in river_of_each {
+      if held is some(number) {
+        0 <= number < branches.size and branches[number].upstream.has(other)
+      }
+    }
+
+    invariant every branch in branches {
+      every up in 1..branch.upstream.size {
+        flows[branch.upstream[up]]?.drains_to == branch.upstream[up - 1]
+      }
+    }
+
     next = flow_on(flows, cell).drains_to
     if river_of_each[next] is some(number) and branches[number].upstream.last() == next {
       branches[number].upstream.push(cell)
@@ -59,7 +101,15 @@ pub fn find_all(grid: Grid, heights: [Int], flows: [Flow?], is_enough: fn(Int) -
     }
   }
 
-  Rivers { all: branches.map(branch => river_along(grid, heights, flows, branch)), river_of_each }
+  var all = List<River>()
+  for number, branch in branches {
+    invariant all.size == number
+      and every done, river in all { river.cells == branches[done].upstream.reversed() }
+
+    all.push(river_along(grid, heights, flows, branch))
+  }
+
+  Rivers { all, river_of_each }
 }
 
 fn flow_on(flows: [Flow?], cell: Int) -> Flow { flows[cell] else panic("a river is on land") }
