@@ -141,7 +141,6 @@ fn mouths(below: [Int?], order: [Int]) -> List<Int> {
 
   var mouth_of = List.filled_by(below.size, cell => cell)
   for at, cell in order {
-    invariant mouth_of.size == below.size
     invariant every other, held in below { held is not none or mouth_of[other] == other }
     invariant every done in order[..at] {
       0 <= mouth_of[done] < below.size

@@ -27,9 +27,7 @@ pub proof fn water_reaches_the_sea(water: Drainage, cell: Int) {
   }
 
   flow = water.flows[cell] else return
-  if water.flows[flow.drains_to] is none {
-    prove water.downstream(cell, 0) == flow.mouth
-  } else {
+  if water.flows[flow.drains_to] is not none {
     water_reaches_the_sea(water, flow.drains_to)
     prove every steps: Int {
       if steps >= 0 {

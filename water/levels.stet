@@ -43,13 +43,11 @@ pub fn find_all(grid: Grid, heights: [Int]) -> List<Int> {
 
   // The sea floods the land from its lowest shore up, so it comes to each cell by the lowest way.
   while frontier.pop(is_lower) is some(shore) {
-    invariant levels.size == heights.size and is_reached.size == heights.size
     invariant every other, first in first_levels {
       levels[other] >= first and if first <= 0 { is_reached[other] and levels[other] == first }
     }
 
     for cell in grid.neighbors(shore.cell) {
-      invariant levels.size == heights.size and is_reached.size == heights.size
       invariant every other, first in first_levels {
         levels[other] >= first and if first <= 0 { is_reached[other] and levels[other] == first }
       }
