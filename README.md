@@ -1,5 +1,5 @@
 # tectonics
-Builds whole-globe terrain by moving rigid plates over a sphere of cells. Mountains rise where the plates collide, and new floor forms where they part. You get heights, crust ages and coastlines, with the boundary that caused each range or trench, ready to sample at any latitude and longitude.
+Builds whole-globe terrain by moving rigid plates over a sphere of cells. Mountains rise where the plates collide, and new floor forms where they part. You get heights, crust ages and coastlines, with the boundary that caused each range or trench, ready to sample at any latitude and longitude. Any planet can also give you its lakes and rivers.
 
 Add it to a program with `stet add PATH_TO_THIS_FOLDER local/tectonics`, and then:
 
@@ -28,7 +28,7 @@ fn main() {
 }
 ```
 
-To see a planet, build the demo. It prints the highest and deepest cells, with whether the highest is still rising and when it was pushed hardest. It saves relief.bmp, ages.bmp and plates.bmp in the current folder. On the last, colliding boundaries are red, parting ones blue and sliding ones green.
+To see a planet, build the demo. It prints the highest and deepest cells, with whether the highest is still rising and when it was pushed hardest, and then the longest river and the lake with most cells. It saves relief.bmp, ages.bmp and plates.bmp in the current folder. The first has the lakes, and the rivers that drain at least `--river-area` km², which is 100,000 unless you give it. On the last, colliding boundaries are red, parting ones blue and sliding ones green.
 
     stet build demo/main.stet -o tmp/demo
     tmp/demo --seed 2 --plates 12 --land 0.3
@@ -43,6 +43,7 @@ To see a planet, build the demo. It prints the highest and deepest cells, with w
 | `features` | The ranges and trenches, each with its `cells` and the `boundary` that caused it. A range `is_rising` if that boundary pushed any of its cells in the latest step. An active boundary doesn't tell you that, since the same plates may now collide somewhere else. |
 | `origin_at(latitude, longitude)` | When and where a cell of a range or a trench was made, or none for any other cell. A range's cell has the `time` of its hardest push, in millions of years ago, and the `place` on the boundary that it came from. That place has moved with the cell's plate, so it's still beside the range. A trench's time is 0, and its place is on its present boundary. `origin_of(cell)` takes a cell's number instead, such as one of a feature's `cells`. |
 | `boundaries` | Where two `plates` meet with one `motion`: colliding, parting or sliding. A range outlasts its collision, so past boundaries are listed too. `is_active()` tells them apart, and `lines` says where each last ran, which may be far from an old range that it raised. Draw a range's cause at its cells' origins. |
+| `drainage()` | Where its water goes. See Rivers and lakes, below. |
 | `plates` | Each plate's `pole()`, and its `speed()` in km per million years. |
 
 Angles are in degrees, heights in meters and times in millions of years. `generate` fails with `InvalidSettings` if a setting is out of range. Longitudes wrap around, and sampling fails with `InvalidPlace` for a latitude beyond a pole or a number that isn't finite.
@@ -59,6 +60,50 @@ The globe has 10 × resolution² + 2 cells. The same random numbers give much th
 
 Those are for 12 plates. At resolution 96, a thousand plates take 6 s, and one for each cell takes 13 s and 600 MB.
 
+## Rivers and lakes
+Following the slope would end in a pit. So each pit fills until it overflows, and all water gets to the sea. The planet's heights and coastlines stay as they are.
+
+```stet
+import random
+import local/tectonics { Settings }
+
+fn main() {
+  var rng = random.new(2)
+  settings = Settings { resolution: 96, plate_count: 12, land_share: 0.3 }
+  planet = tectonics.generate(settings, edit rng)
+
+  water = planet.drainage()
+  if water.flow_at(26.6, -167.32) is some(flow) {
+    Console.print("{water.area_of(flow.catchment).round()} km² drain through here")
+    if flow.lake is some(number) {
+      lake = water.lakes[number]
+      Console.print("It's in a lake at {lake.level} m, which is up to {lake.depth} m deep")
+    }
+  }
+
+  // Each of these drains at least 100,000 km².
+  rivers = water.rivers(100_000.0)
+  if rivers.river_of(planet.cell_at(19.81, -172.33)) is some(number) {
+    river = rivers.all[number]
+    Console.print("This river runs for {river.length.round()} km")
+    if river.joins is some(other) { Console.print("It joins river {other}") }
+  }
+}
+```
+
+| A drainage's | Is |
+|-|-|
+| `flow_at(latitude, longitude)` | What water does on a land cell, or none for the sea and its stand-in. Its `level` is the least height that water must rise to, to get from there to the sea. It also has its `lake`, the neighbor that it `drains_to`, a `catchment` of how many cells drain through it, itself included, and the `mouth`, which is the last land cell that its water passes. `flow_of(cell)` takes a cell's number instead. |
+| `lakes` | The connected groups of cells whose level is above their height. Each has its `cells`, `level`, greatest `depth` and one `outlet`. Its cells are still land. An inland sea is sea, and not a lake. |
+| `mouths` | The cells that drain straight to the sea or its stand-in. |
+| `stand_in` | The lowest cell, if the planet has no sea. |
+| `area_of(catchment)` | That many cells in km², with each as an equal share of the globe. |
+| `rivers(least_area)` | The rivers made by the cells whose catchments have at least that area, even in a lake. `all` lists them by falling catchment, and `river_of(cell)` looks up a cell's. |
+
+Where rivers meet, the one with the greatest catchment goes on, and each other `joins` it. A river has its `cells` from the source down, its last cell's `catchment`, a `line` and that line's `length` in km. The line goes through its cells' centers and ends on the coastline, or at the next cell's center if it joins a river or reaches the stand-in. NOTES.md has the rules for flat ground and ties.
+
+`flow_at` refuses a place as sampling does, and `rivers` fails with `InvalidArea` if the area is negative or isn't finite. Each call of `drainage()` works it out afresh, so keep the result. With its rivers, that takes at most about 3% of the time that making the planet does.
+
 ## What's proved
 - **Plates.** After every step, each cell belongs to exactly one plate, and it's one of those that you asked for. The map shows that same plate.
 - **Sinking.** Where plates bring both ocean and continent to a cell, it's continent after the step. Crust that came to a cell and is left on top of none is gone from its plate, and so is floor that a continent was found to ride over on the way. A plate only loses continent where another brings continent to the same cell, and it gains nothing but new floor. Working out which cells a turned plate covers, and which floor is ridden over, is only tested.
@@ -68,20 +113,25 @@ Those are for 12 plates. At resolution 96, a thousand plates take 6 s, and one f
 - **Ranges and trenches.** Each names a colliding boundary of its own plate, and a trench is all ocean floor. The boundary's other plate is the one that the range's crust records as having pushed hardest, or the one that the trench was found to sink under. Keeping that record, and finding the ranges and trenches, are only tested.
 - **Origins.** A cell has one just if it's in a range or a trench. A trench's time is 0, and a range's is that of the push that the cell's crust records as the hardest. Keeping that record, and working out the place, are only tested.
 - **Rising.** A range is still rising just if the boundary that it names is found to push one of its cells, and a trench never is. Finding the latest step's pushes is only tested.
-- **Refusals.** Settings, latitudes and longitudes are refused exactly when they're out of range.
+- **Drainage.** Every land cell but a stand-in drains to a neighbor, and no other cell does. Its level is never below its height, and never rises on the way down. The last land cell on that way is its mouth, and the mouths' catchments add up to all the land, apart from a stand-in. That water never runs in a circle, and so gets to the sea, is checked on every call. That a level is the least that would do, which neighbor is chosen, and each cell's own catchment, are only tested.
+- **Lakes.** If a cell's flow names a lake, it drains to another cell of that lake or to its outlet. Given the same check, water that has left by the outlet never comes back. Finding the lakes, their depths and which cell is the outlet is only tested.
+- **Rivers.** A cell is in a river just if `area_of` its catchment is at least the area that you gave. It's in only one, which is the one that `river_of` gives, and each of a river's cells drains to the next. The areas, which river goes on where they meet, and the rivers' order, catchments, `joins`, lines and lengths are only tested.
+- **Refusals.** Settings, latitudes, longitudes and rivers' areas are refused exactly when they're out of range.
 
 The compiler also checks that `generate` reads no clock, file or random numbers other than yours.
 
 These hold for calls that return. It isn't proved that a call never panics.
 
 ## What's checked at run time
-Many indexes and sums are, and so are three things that the proofs rest on. A call panics if one is false.
+Many indexes and sums are, and so are five things that the proofs rest on. A call panics if one is false.
 - New floor never replaces crust that its plate still carries.
 - Two pieces that compete for a cell are from different plates.
 - The collision that a range or a trench names was really recorded.
+- Every lake has an outlet, and every land cell but a stand-in has a neighbor to drain to.
+- Water never runs in a circle.
 
 ## What's only tested
-All the rest, on drawn planets with resolutions up to 32 and a fixed one at 96. One at 256 goes through the demo, which checks its land count, and that its highest and deepest cells have a cause.
+All the rest, on drawn planets with resolutions up to 32 and a fixed one at 96. One at 256 goes through the demo, which checks its land count, that its highest and deepest cells have a cause, and that it has a river and a lake.
 - The grid, and that sampling finds the nearest cell.
 - That no floor gets past a strip of continent that's at least a cell and a half wide.
 - How boundaries are classified, when each was first and last seen, and that its lines have the first plate on their left.
@@ -89,5 +139,7 @@ All the rest, on drawn planets with resolutions up to 32 and a fixed one at 96. 
 - That a range's origin is its cell's hardest push, that an origin is within 1,000 km and three cell spacings of its cell, and that it turns back onto the lines that its boundary had at that time.
 - That coastlines are closed, follow sea level and have the land on their left.
 - That the same random numbers give the same cells, plates, boundaries, features, origins and coastlines, whether or not you watch the steps.
-- That three fixed seeds give the terrain that they always have.
+- Levels, lakes, outlets, where each cell drains, catchments and rivers, against plain versions of their rules, on small terrains that are full of ties.
+- That drainage and rivers take at most half as long as making the planet, at resolution 48 and five shares of land.
+- That four fixed planets have the terrain that they've always had.
 - The plates' speeds, the cells' ages, and how much continent there is at first.
