@@ -17,6 +17,8 @@ None.
 11. From every land cell, water reaches the sea or its stand-in, and its level never rises on the way.
 12. The mouths' catchments add up to all the land, apart from a stand-in.
 13. All of a lake's water leaves by its outlet, and never comes back.
+14. A cell that I diverted drains where I said, and every other cell drains where it did.
+15. Diverting never changes a level, a lake or the drainage that I started from.
 
 ## Other rules
 - Every planet is the size of the Earth. The resolution can be up to 20,724, so that cells can be numbered in 32 bits, though memory runs out long before that.
@@ -34,7 +36,9 @@ None.
 - Land is counted in cells, which differ a little in area. Their number is the share of land times the number of cells, rounded to the nearest, with a half rounded up.
 - A land cell's level is the least height that water must rise to, to get from there to the sea through neighbors. A sea cell's level is its height, and an inland sea is sea, however small. With no sea, the lowest cell stands in for it, with a level below all the others. Of cells that tie for lowest, that's the one with the lowest number. It still counts as land on the planet, but it's in no basin or river.
 - A lake is a connected group of cells whose level is above their height. They remain land, with their heights, and the coastlines don't go around them. Lakes are listed by their lowest cell numbers.
-- A cell with a neighbor of lower level is a spill, and drains to the neighbor of lowest level. Any other cell outside a lake drains to the neighbor of its own level that's fewest steps from a spill, counting through cells of that level, in lakes or not. A lake's outlet is the cell beside it, of its level, that's fewest such steps from a spill, so two lakes may share one. A lake's cell drains to the neighbor that's fewest steps from the outlet, going only through the lake. Every tie goes to the lower cell number.
+- A cell with a neighbor of lower level is a spill, and drains to the neighbor of lowest level. Any other cell outside a lake drains to the neighbor of its own level that's fewest steps from a spill, counting through cells of that level, in lakes or not. A lake's outlet is the cell beside it, of its level, that's fewest such steps from a spill, so two lakes may share one. A lake's cell drains to the neighbor that's fewest steps from the outlet, going only through the lake. Every tie goes to the lower cell number. A diversion overrides where its cell drains, but never which cell is an outlet.
+- Rules 11 to 13 hold for a diverted drainage too. So a diversion is refused if it goes to a higher level, takes water out of a lake other than by its outlet, or makes water run in a circle. Only levels count, so it may go to higher ground under a lake. Circles are judged once the whole list is in place, and an outlet's water that returns to its lake is one.
+- If a list has several faults, the error names the first diversion that's wrong by itself or repeats an earlier one's cell, with the first reason that applies in README.md's table. Only then are circles looked for. For a circle, it names the lowest-numbered cell on it whose course the list changes.
 - For a catchment's area, every cell counts as an equal share of the globe. Each land cell whose catchment has at least the area asked for is in exactly one river, even in a lake.
 - Where rivers meet, the one that arrives with the greatest catchment goes on, and of those that tie, the one that arrives from the lower cell number. Rivers are listed by falling catchment, and then by the rising number of their last cells. A river's length is measured over the ground, along great circles, and includes its way through lakes.
 - Drainage is only worked out when it's asked for, so it adds nothing to the cost of making a planet. At any share of land, drainage and rivers take at most half as long as making the planet in 40 steps.
