@@ -37,6 +37,24 @@ pub fn find_all(grid: Grid, courses: [Int?]) -> Basins {
   found
 }
 
+// Returns the cells that drain straight to the sea or its stand-in, in rising order.
+pub fn Basins.list_mouths(self, courses: [Int?]) -> List<Int> {
+  var found = List<Int>()
+  for cell, course in courses {
+    invariant every other: Int {
+      found.has(other)
+        == (0 <= other < cell and courses[other] is not none and @mouths[other] == other)
+    }
+
+    invariant found.sum(mouth => @catchments.get(mouth) else 0)
+      == range_list(0, cell).sum(other => @at_mouth(courses, other))
+
+    if course is not none and @mouths[cell] == cell { found.push(cell) }
+  }
+
+  found
+}
+
 // A mouth's catchment, or 0 for any other cell.
 pub spec fn Basins.at_mouth(self, courses: [Int?], cell: Int) -> Int {
   if courses.get(cell) is some(some(_)) and @mouths.get(cell) == cell {

@@ -25,4 +25,7 @@ test "a catchment counts the cells whose water passes, and a mouth is the last o
   }
 
   expect found.catchments == passed.map(count => max(count, 1))
+  expect found.list_mouths(courses) == List
+    .filled_by(grid.size(), cell => cell)
+    .filter(cell => courses[cell] is some(next) and courses[next] is none)
 }

@@ -118,20 +118,7 @@ pub fn work_out(take grid: Frozen<Grid>, take heights: List<Int>) -> Drainage {
     })
   })
 
-  var mouths = List<Int>()
-  for cell, flow in flows {
-    invariant every other: Int {
-      mouths.has(other) == (0 <= other < cell and flows[other]?.mouth == other)
-    }
-
-    invariant mouths.sum(mouth => flows[mouth]?.catchment else 0)
-      == range_list(0, cell).sum(other => all_basins.at_mouth(all_courses, other))
-    invariant flows[..cell].count(held => held is not none)
-      == all_courses[..cell].count(course => course is not none)
-
-    if flow?.mouth == cell { mouths.push(cell) }
-  }
-
+  mouths = all_basins.list_mouths(all_courses)
   Drainage { lakes: all_lakes, mouths, stand_in: levels.stand_in(heights), flows, grid, heights }
 }
 
