@@ -34,6 +34,9 @@ pub type Lake = lakes.Lake
 pub type Rivers = rivers.Rivers
 pub type River = rivers.River
 pub type InvalidArea = drainage.InvalidArea
+pub type Diversion = drainage.Diversion
+pub type InvalidDiversion = drainage.InvalidDiversion
+pub type DiversionFault = drainage.DiversionFault
 pub type Place = place.Place
 pub type InvalidPlace = place.InvalidPlace
 

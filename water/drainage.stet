@@ -1,11 +1,12 @@
 // Where all of a planet's water goes.
 
-part journeys
+part diversions, journeys
 
 import math { pi }
 import ../sphere/grid { Grid }
 import ../sphere/place { InvalidPlace, point_at, radius_km }
 import ./basins
+import ./circles
 import ./courses
 import ./lakes { Lake }
 import ./levels
