@@ -1,18 +1,6 @@
 import random
 import ./terrains { Drawn, Terrain, north_pole }
 
-fn drainage_of(terrain: Terrain) -> Drainage { work_out(Frozen.of(terrain.grid), terrain.heights) }
-
-pub fn divert(water: Drainage, pairs: [(Int, Int)]) -> Drainage {
-  water.diverted(pairs.map(((cell, drains_to)) => Diversion { cell, drains_to }))
-}
-
-pub fn expect_same(water: Drainage, other: Drainage) {
-  expect water.flows == other.flows and water.mouths == other.mouths
-  expect water.lakes == other.lakes and water.stand_in == other.stand_in
-  expect water.rivers(0.0).all == other.rivers(0.0).all
-}
-
 fn course_of(water: Drainage, cell: Int) -> Int {
   water.flow_of(cell)?.drains_to else panic("expected land")
 }
@@ -104,21 +92,6 @@ test "a list is refused just if it would break a rule, and is otherwise followed
     expect after.flows.map(flow => flow?.catchment else 0) == passed
     water = after
   }
-}
-
-// A few diversions to neighbors, so close together that they often help or hinder each other.
-pub fn draw_pairs(water: Drainage, edit rng: random.Rng) -> List<(Int, Int)> {
-  var pairs = List<(Int, Int)>(), cell = rng.below(water.cell_count())
-  for _ in 0..=rng.below(3) {
-    ring = water.grid.neighbors(cell)
-    var next = Int(ring[rng.below(ring.size)])
-    if rng.chance(0.25) and water.flow_of(cell) is some(flow) { next = flow.drains_to }
-    pairs.push((cell, next))
-    cell = next
-  }
-
-  rng.shuffle(edit pairs)
-  pairs
 }
 
 // Every pair is of neighbors. `wanted` has the courses that the list asks for.

@@ -1,3 +1,4 @@
+import random
 import ./terrains { Drawn, Terrain }
 
 test "the rules hold on ground that's full of ties" (drawn: Drawn) {
@@ -41,4 +42,41 @@ fn way_from(water: Drainage, source: Int) -> List<Int> {
   }
 
   way
+}
+
+fn drainage_of(terrain: Terrain) -> Drainage { work_out(Frozen.of(terrain.grid), terrain.heights) }
+
+pub fn divert(water: Drainage, pairs: [(Int, Int)]) -> Drainage {
+  water.diverted(pairs.map(((cell, drains_to)) => Diversion { cell, drains_to }))
+}
+
+pub fn expect_same(water: Drainage, other: Drainage) {
+  expect water.flows == other.flows and water.mouths == other.mouths
+  expect water.lakes == other.lakes and water.stand_in == other.stand_in
+  expect water.rivers(0.0).all == other.rivers(0.0).all
+}
+
+// A few diversions to neighbors, so close together that they often help or hinder each other.
+pub fn draw_pairs(water: Drainage, edit rng: random.Rng) -> List<(Int, Int)> {
+  var pairs = List<(Int, Int)>(), cell = rng.below(water.cell_count())
+  for _ in 0..=rng.below(3) {
+    ring = water.grid.neighbors(cell)
+    var next = Int(ring[rng.below(ring.size)])
+    if rng.chance(0.25) and water.flow_of(cell) is some(flow) { next = flow.drains_to }
+    pairs.push((cell, next))
+    cell = next
+  }
+
+  rng.shuffle(edit pairs)
+  pairs
+}
+
+// The drainage after this many tries at diverting it.
+pub fn diverted_at_random(drawn: Drawn, tries: Int) -> Drainage {
+  var rng = random.new(drawn.seed), water = drainage_of(drawn.terrain())
+  for _ in 0..tries {
+    water = divert(water, draw_pairs(water, edit rng)) catch _ { continue }
+  }
+
+  water
 }

@@ -6,8 +6,10 @@ type FewCells = Int where 0 <= it <= 6
 
 test "the rivers follow the rules on ground that's full of ties" (drawn: Drawn, least: FewCells) {
   Terrain { grid, heights } = drawn.terrain()
-  water = drainage.work_out(Frozen.of(grid), heights)
+  expect_rivers(grid, drainage.work_out(Frozen.of(grid), heights), least)
+}
 
+fn expect_rivers(grid: Grid, water: Drainage, least: Int) {
   // A catchment with just the area that's asked for is enough.
   found = water.rivers(water.area_of(least))
   for cell in 0..grid.size() {
@@ -25,8 +27,8 @@ test "the rivers follow the rules on ground that's full of ties" (drawn: Drawn, 
       expect found.river_of(above) is none
     }
 
-    last = try river.cells.last()
-    flow = try water.flow_of(last)
+    last = river.cells[river.cells.size - 1]
+    flow = water.flow_of(last) else panic("expected land")
     expect river.catchment == flow.catchment and river.joins == found.river_of(flow.drains_to)
     expect (river.joins is none) == (flow.mouth == last)
     expect river.joins is none or greatest_into(grid, water, flow.drains_to) != last
@@ -44,14 +46,17 @@ fn greatest_into(grid: Grid, water: Drainage, cell: Int) -> Int? {
 
 test "a line goes through the centers, and ends at the coast or the next center" (drawn: Drawn) {
   Terrain { grid, heights } = drawn.terrain()
-  water = drainage.work_out(Frozen.of(grid), heights)
+  expect_lines(grid, heights, drainage.work_out(Frozen.of(grid), heights))
+}
+
+fn expect_lines(grid: Grid, heights: [Int], water: Drainage) {
   shores = coasts.trace_all(grid, heights).flat_map(line => line)
   for river in water.rivers(0.0).all {
     expect river.line[..river.line.size - 1]
       == river.cells.map(cell => place_of(grid.centers[cell]))
 
-    (last, end) = (try river.cells.last(), try river.line.last())
-    next = (try water.flow_of(last)).drains_to
+    (last, end) = (river.cells[river.cells.size - 1], river.line[river.line.size - 1])
+    next = water.flow_of(last)?.drains_to else panic("expected land")
     if river.joins is not none or water.stand_in == next {
       expect end == place_of(grid.centers[next])
     } else {
@@ -69,6 +74,13 @@ fn km_along(line: [Place]) -> F64 {
   List
     .filled_by(points.size - 1, at => (points[at + 1] - points[at]).length())
     .sum(chord => 2.0 * (chord / 2.0).asin() * 6371.0)
+}
+
+test "diverted rivers and their lines follow the same rules" (drawn: Drawn, least: FewCells) {
+  Terrain { grid, heights } = drawn.terrain()
+  water = drainage.diverted_at_random(drawn, grid.size())
+  expect_rivers(grid, water, least)
+  expect_lines(grid, heights, water)
 }
 
 test "an area that's negative or isn't finite is refused" {
