@@ -39,6 +39,13 @@ pub fn find_all(grid: Grid, courses: [Int?]) -> Basins {
 
 // Returns the cells that drain straight to the sea or its stand-in, in rising order.
 pub fn Basins.list_mouths(self, courses: [Int?]) -> List<Int> {
+  claim every cell: Int {
+    result.has(cell) == (courses.get(cell) is some(some(_)) and @mouths.get(cell) == cell)
+  }
+
+  claim result.sum(mouth => @catchments.get(mouth) else 0)
+    == range_list(0, courses.size).sum(cell => @at_mouth(courses, cell))
+
   var found = List<Int>()
   for cell, course in courses {
     invariant every other: Int {

@@ -37,7 +37,7 @@ pub type Drainage {
   grid: Frozen<Grid>,
   heights: List<Int>,
 }
-  claim @flows.size == @heights.size
+  claim @flows.size == @heights.size and @flows.size == @grid.size()
 
   // Just the sea and its stand-in have no flow.
   claim every cell, held in @flows { (held is none) == (@heights[cell] <= 0 or @stand_in == cell) }
