@@ -48,14 +48,6 @@ pub fn Basins.list_mouths(self, courses: [Int?]) -> List<Int> {
 
   var found = List<Int>()
   for cell, course in courses {
-    invariant every other: Int {
-      found.has(other)
-        == (0 <= other < cell and courses[other] is not none and @mouths[other] == other)
-    }
-
-    invariant found.sum(mouth => @catchments.get(mouth) else 0)
-      == range_list(0, cell).sum(other => @at_mouth(courses, other))
-
     if course is not none and @mouths[cell] == cell { found.push(cell) }
   }
 

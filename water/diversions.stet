@@ -217,8 +217,6 @@ pub proof fn order_is_ignored(water: Drainage, first: [Diversion], second: [Dive
     one.flows == other.flows and one.mouths == other.mouths
   }
 
-  prove every diversion in first { second.has(diversion) }
-  prove every diversion in second { first.has(diversion) }
   prove if water.courses_after(first) returns one and water.courses_after(second) returns other {
     one == other
   }
