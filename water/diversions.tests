@@ -60,6 +60,18 @@ test "a stream on level ground can be turned around, but only by diverting both 
   }
 }
 
+test "of several faults, the first is named, and a circle comes last" {
+  water = drainage_of(terrains.rings([50, 50, -100]))
+  [a, b, ..] =
+    water.grid.neighbors(north_pole).map(cell => Int(cell)) else panic("expected neighbors")
+  circle: List<(Int, Int)> = each([(a, b), (b, a)], [(b, a), (a, b)])
+  expect divert(water, circle) fails e and e.cell == min(a, b) and e.reason == :circle
+  expect divert(water, circle + [(a, b), (-1, a)]) fails e and e.cell == a and e.reason == :repeated
+  expect divert(water, circle + [(b, b), (a, b)]) fails e
+    and e.cell == b
+    and e.reason == :not_a_neighbor
+}
+
 test "a list is refused just if it would break a rule, and is otherwise followed" (
   drawn: Drawn,
   seed: Int,
