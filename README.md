@@ -1,5 +1,5 @@
 # tectonics
-Builds whole-globe terrain by moving rigid plates over a sphere of cells. Mountains rise where the plates collide, and new floor forms where they part. You get heights, crust ages and coastlines, with the boundary that caused each range or trench, ready to sample at any latitude and longitude. Any planet can also give you its lakes and rivers.
+Builds whole-globe terrain by moving rigid plates over a sphere of cells. Mountains rise where the plates collide, and new floor forms where they part. You get heights, crust ages and coastlines, with the boundary that caused each range or trench, ready to sample at any latitude and longitude. Any planet can also give you its lakes and rivers, and you can divert a river.
 
 Add it to a program with `stet add PATH_TO_THIS_FOLDER local/tectonics`, and then:
 
@@ -104,6 +104,44 @@ Where rivers meet, the one with the greatest catchment goes on, and each other `
 
 `flow_at` refuses a place as sampling does, and `rivers` fails with `InvalidArea` if the area is negative or isn't finite. Each call of `drainage()` works it out afresh, so keep the result. With its rivers, that takes at most about 3% of the time that making the planet does.
 
+## Diverting a river
+A `Diversion` is a land `cell` and the neighbor that it `drains_to`, which may be land or sea. The planet's `cell_at` and `neighbors` give you their numbers. `diverted` takes a list of them and returns a new drainage, whose catchments, mouths and rivers follow the new courses. Levels, lakes and the drainage that you started from stay as they are.
+
+```stet
+import random
+import local/tectonics { Diversion, Settings }
+
+fn main() {
+  var rng = random.new(2)
+  settings = Settings { resolution: 96, plate_count: 12, land_share: 0.3 }
+  water = tectonics.generate(settings, edit rng).drainage()
+
+  nudged = water.diverted([Diversion { cell: 42_968, drains_to: 42_920 }]) catch refusal {
+    Console.print("Cell {refusal.cell} was refused: {refusal.reason.explanation}")
+    return
+  }
+
+  for drainage in [water, nudged] {
+    river = drainage.rivers(100_000.0).all[0]
+    Console.print("{river.catchment} cells drain by a river of {river.length.round()} km")
+  }
+}
+```
+
+A list takes effect all at once, in any order, so you can turn a stream around on level ground by listing all of its cells. You can divert the new drainage again, and it keeps its earlier diversions at the cells that you don't list. Each call goes over the whole globe, and takes at most about 1% of the time that making the planet does, even with every land cell.
+
+If a diversion can't be made, the whole list is refused with an `InvalidDiversion`. That has the `cell` and `drains_to` of one that's at fault, and a `reason`:
+
+| Reason | It's refused if |
+|-|-|
+| `:no_such_cell` | Either number isn't a cell's. |
+| `:sea` | The cell is sea or its stand-in. |
+| `:not_a_neighbor` | The other cell isn't its neighbor. |
+| `:uphill` | The neighbor has a higher level. Higher ground is fine if it's under the same level of water. |
+| `:leaves_lake` | The cell is in a lake, and the neighbor is neither in that lake nor its outlet. |
+| `:repeated` | The list has the cell twice, even with the same neighbor. |
+| `:circle` | With the whole list in place, the cell's water would come back to it. |
+
 ## What's proved
 - **Plates.** After every step, each cell belongs to exactly one plate, and it's one of those that you asked for. The map shows that same plate.
 - **Sinking.** Where plates bring both ocean and continent to a cell, it's continent after the step. Crust that came to a cell and is left on top of none is gone from its plate, and so is floor that a continent was found to ride over on the way. A plate only loses continent where another brings continent to the same cell, and it gains nothing but new floor. Working out which cells a turned plate covers, and which floor is ridden over, is only tested.
@@ -116,9 +154,10 @@ Where rivers meet, the one with the greatest catchment goes on, and each other `
 - **Drainage.** Every land cell but a stand-in drains to a neighbor, and no other cell does. Its level is never below its height, and never rises on the way down. The last land cell on that way is its mouth, and the mouths' catchments add up to all the land, apart from a stand-in. That water never runs in a circle, and so gets to the sea, is checked on every call. That a level is the least that would do, which neighbor is chosen, and each cell's own catchment, are only tested.
 - **Lakes.** If a cell's flow names a lake, it drains to another cell of that lake or to its outlet. Given the same check, water that has left by the outlet never comes back. Finding the lakes, their depths and which cell is the outlet is only tested.
 - **Rivers.** A cell is in a river just if `area_of` its catchment is at least the area that you gave. It's in only one, which is the one that `river_of` gives, and each of a river's cells drains to the next. The areas, which river goes on where they meet, and the rivers' order, catchments, `joins`, lines and lengths are only tested.
+- **Diversions.** A cell that you listed drains where you said, and every other drains where it did. Levels and lakes are unchanged, and all that's said above of drainage, lakes and rivers holds for the new drainage. A refusal names a diversion in your list, and its reason is true of that one, so a list with no fault is never refused. A list with a fault never gives you a drainage. That a circle is always refused, and never gets as far as the check that panics, is only tested. Two orders of a list that are both accepted give the same flows and mouths.
 - **Refusals.** Settings, latitudes, longitudes and rivers' areas are refused exactly when they're out of range.
 
-The compiler also checks that `generate` reads no clock, file or random numbers other than yours.
+The compiler also checks that `generate` reads no clock, file or random numbers other than yours, and that `diverted` can't change the drainage that you started from.
 
 These hold for calls that return. It isn't proved that a call never panics.
 
@@ -140,6 +179,7 @@ All the rest, on drawn planets with resolutions up to 32 and a fixed one at 96. 
 - That coastlines are closed, follow sea level and have the land on their left.
 - That the same random numbers give the same cells, plates, boundaries, features, origins and coastlines, whether or not you watch the steps.
 - Levels, lakes, outlets, where each cell drains, catchments and rivers, against plain versions of their rules, on small terrains that are full of ties.
-- That drainage and rivers take at most half as long as making the planet, at resolution 48 and five shares of land.
+- The catchments and rivers of those terrains after many diversions, and which fault is named if a list has several.
+- That drainage and rivers take at most half as long as making the planet, and so does diverting every land cell, at resolution 48 and five shares of land.
 - That four fixed planets have the terrain that they've always had.
 - The plates' speeds, the cells' ages, and how much continent there is at first.
