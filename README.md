@@ -143,26 +143,30 @@ If a diversion can't be made, the whole list is refused with an `InvalidDiversio
 | `:circle` | With the whole list in place, the cell's water would come back to it. |
 
 ## What's proved
+All of these rules share two limits.
+- **They hold for calls that return.** It isn't proved that a call never panics. Looking up a number that isn't a cell's, as with `flow_of`, does panic.
+- **The geometry is only tested.** That's which cell is at a latitude and longitude, which cells are neighbors, and what a moving plate covers or rides over. It's also where the boundaries are, whether each is colliding, parting or sliding, and which cells a collision pushes or pulls down. The proofs take those answers as given.
+
+The rules are:
 - **Plates.** After every step, each cell belongs to exactly one plate, and it's one of those that you asked for. The map shows that same plate.
-- **Sinking.** Where plates bring both ocean and continent to a cell, it's continent after the step. Crust that came to a cell and is left on top of none is gone from its plate, and so is floor that a continent was found to ride over on the way. A plate only loses continent where another brings continent to the same cell, and it gains nothing but new floor. Working out which cells a turned plate covers, and which floor is ridden over, is only tested.
-- **New floor.** It only appears on a cell whose nearest boundary is opening. Any other gap shows a copy of crust that its plate already had, and a cell's age counts from when its crust formed. Finding that boundary and its motion, and that rifts do get floor, are only tested.
-- **Land.** The map has exactly `settings.land_count()` land cells, which is the share of 10 × resolution² + 2, rounded to the nearest. That a half rounds up is only tested. No cell's height is 0.
-- **The sea.** On every planet that you get, the land is the ground that stood highest before the sea was let in. Of cells that tied, those with lower numbers are dry. Working out those heights is only tested.
-- **Ranges and trenches.** Each names a colliding boundary of its own plate, and a trench is all ocean floor. The boundary's other plate is the one that the range's crust records as having pushed hardest, or the one that the trench was found to sink under. Keeping that record, and finding the ranges and trenches, are only tested.
-- **Origins.** A cell has one just if it's in a range or a trench. A trench's time is 0, and a range's is that of the push that the cell's crust records as the hardest. Keeping that record, and working out the place, are only tested.
-- **Rising.** A range is still rising just if the boundary that it names is found to push one of its cells, and a trench never is. Finding the latest step's pushes is only tested.
-- **Drainage.** Every land cell but a stand-in drains to a neighbor, and no other cell does. Its level is never below its height, and never rises on the way down. The last land cell on that way is its mouth, and the mouths' catchments add up to all the land, apart from a stand-in. That water never runs in a circle, and so gets to the sea, is checked on every call. That a level is the least that would do, which neighbor is chosen, and each cell's own catchment, are only tested.
-- **Lakes.** If a cell's flow names a lake, it drains to another cell of that lake or to its outlet. Given the same check, water that has left by the outlet never comes back. Finding the lakes, their depths and which cell is the outlet is only tested.
-- **Rivers.** A cell is in a river just if `area_of` its catchment is at least the area that you gave. It's in only one, which is the one that `river_of` gives, and each of a river's cells drains to the next. The areas, which river goes on where they meet, and the rivers' order, catchments, `joins`, lines and lengths are only tested.
-- **Diversions.** A cell that you listed drains where you said, and every other drains where it did. Levels and lakes are unchanged, and all that's said above of drainage, lakes and rivers holds for the new drainage. A refusal names a diversion in your list, and its reason is true of that one, so a list with no fault is never refused. A list with a fault never gives you a drainage. That a circle is always refused, and never gets as far as the check that panics, is only tested. Two orders of a list that are both accepted give the same flows and mouths.
-- **Refusals.** Settings, latitudes, longitudes and rivers' areas are refused exactly when they're out of range.
+- **Sinking.** Where plates bring both ocean and continent to a cell, it's continent after the step. Crust that has wholly sunk, or floor that a continent has ridden over, is gone for good. A plate only loses continent where another brings continent to the same cell, and it gains nothing but new floor.
+- **New floor.** It only appears on a cell whose nearest boundary is opening. Any other gap shows a copy of crust that its plate already had. A cell's age counts from when its crust formed. That rifts do get floor is only tested.
+- **Land.** The map has exactly `settings.land_count()` land cells, which is your share of 10 × resolution² + 2, rounded to the nearest. No cell's height is 0. That a half rounds up is only tested.
+- **The sea.** The land is the ground that stood highest before the sea was let in. Of cells that tied, those with lower numbers are dry. The heights themselves, both then and on the final map, are only tested.
+- **Ranges and trenches.** Each names a colliding boundary between its own plate and another. For a range, that's the plate that pushed it hardest. For a trench, it's the plate that it sinks under, and a trench is all ocean floor. Which push counts as the hardest, and which cells make a range or a trench, are only tested.
+- **Origins.** Every cell of a range or a trench has one, and no other cell does. A trench's time is 0, and a range's is that of the push that counts as the cell's hardest. The place is only tested.
+- **Rising.** A range is still rising exactly when the boundary that it names pushes one of its cells in the latest step. A trench never is.
+- **Drainage.** Every land cell but a stand-in drains to a neighbor, and no other cell does. Its level is never below its height, and never rises on the way down. The last land cell on that way is its mouth, and the mouths' catchments add up to all the land, apart from a stand-in. That water never runs in a circle, and so gets to the sea, is checked on every call. That a level is no higher than it has to be, which neighbor is chosen, and each cell's own catchment are only tested.
+- **Lakes.** A cell whose flow names a lake drains to another cell of that lake, or to its outlet. Water that has left never comes back, since that would be a circle, which every call checks for. Finding the lakes, their depths and their outlets is only tested.
+- **Rivers.** A cell is in a river exactly when `area_of` its catchment is at least the area that you gave. It's in only one, which `river_of` gives, and each of a river's cells drains to the next. Where one river ends and another goes on is only tested, and so are `area_of` and the rivers' order, catchments, `joins`, lines and lengths.
+- **Diversions.** A cell that you listed drains where you said, and every other drains where it did. Levels and lakes are unchanged. Two orders of a list that are both accepted give the same flows and mouths. The rules above for drainage, lakes and rivers hold for the new drainage too, and the same parts are only tested.
+- **Refused diversions.** A list with no fault is never refused, and a refusal names a diversion in your list, with a reason that's true of it. A list with a fault never gives you a drainage, though for a circle that rests on the check on every call. That a circle gives you the `:circle` error, and not a panic, is only tested.
+- **Other refusals.** Settings, latitudes and rivers' areas are refused exactly when they're out of range or aren't finite, and longitudes exactly when they aren't finite.
 
 The compiler also checks that `generate` reads no clock, file or random numbers other than yours, and that `diverted` can't change the drainage that you started from.
 
-These hold for calls that return. It isn't proved that a call never panics.
-
 ## What's checked at run time
-Many indexes and sums are, and so are five things that the proofs rest on. A call panics if one is false.
+The proofs rest on five things that are checked as the code runs, as are many indexes and sums. A call panics if a check fails.
 - New floor never replaces crust that its plate still carries.
 - Two pieces that compete for a cell are from different plates.
 - The collision that a range or a trench names was really recorded.
@@ -170,7 +174,7 @@ Many indexes and sums are, and so are five things that the proofs rest on. A cal
 - Water never runs in a circle.
 
 ## What's only tested
-All the rest, on drawn planets with resolutions up to 32 and a fixed one at 96. One at 256 goes through the demo, which checks its land count, that its highest and deepest cells have a cause, and that it has a river and a lake.
+Everything else is tested on random planets with resolutions up to 32, and a fixed one at 96. One at 256 goes through the demo, which checks its land count, that its highest and deepest cells have a cause, and that it has a river and a lake.
 - The grid, and that sampling finds the nearest cell.
 - That no floor gets past a strip of continent that's at least a cell and a half wide.
 - How boundaries are classified, when each was first and last seen, and that its lines have the first plate on their left.
