@@ -139,6 +139,25 @@ fn fingerprint(world: Planet) -> u32 {
   crc.crc32(0, text)
 }
 
+test "a seed gives the lakes and rivers that it always has" {
+  expect water_fingerprint(make(Settings { resolution: 24, plate_count: 12, land_share: 0.8 }, 2))
+    == 1_888_039_878
+}
+
+fn water_fingerprint(world: Planet) -> u32 {
+  water = world.drainage()
+  var text = ""
+  for lake in water.lakes {
+    text.add("{(lake.cells, lake.level, lake.depth, lake.outlet)}")
+  }
+
+  for river in water.rivers(0.0).all {
+    text.add("{(river.cells, river.catchment, river.joins else -1)} {spelled(river.line)}")
+  }
+
+  crc.crc32(0, text)
+}
+
 fn spelled(line: [Place]) -> Text {
   "{line.map(spot => (spot.latitude.to_fixed(4), spot.longitude.to_fixed(4)))}"
 }
@@ -577,7 +596,7 @@ test "the usual planet has 115 lakes and 4,461 mouths" {
   expect water.lakes.size == 115 and water.lakes.sum(lake => lake.cells.size) == 879
   expect water.mouths.size == 4461 and drained_land(water) == 27_649
   expect world.cells.count(cell => cell.is_land()) == 27_649 and water.stand_in is none
-  expect fingerprint(world) == 2_819_108_364
+  expect fingerprint(world) == 2_819_108_364 and water_fingerprint(world) == 2_308_603_684
 
   // The largest lake's outlet is across the date line.
   flow = try water.flow_at(26.60, -167.32)
