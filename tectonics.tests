@@ -763,3 +763,35 @@ test "a refusal names the diversion that's at fault" {
     expect divert(plain, pairs) fails e and e.cell == cell and e.reason == reason
   }
 }
+
+test "a place near a coast is a cell on its own side of the coastline" {
+  set_time_limit(120s)
+  world = make(usual, 2)
+  water = world.drainage()
+
+  // The nearest cell is 38728, in a range.
+  trench = world.sample(57.64, -169.08)
+  expect world.height_at(57.64, -169.08).round() == -2542.0
+  expect world.cell_at(57.64, -169.08) == 38_672 and trench.height == -4648 and trench.plate == 7
+  expect feature_at(world, 57.64, -169.08).kind == :trench
+  expect world.origin_at(57.64, -169.08) == (try world.origin_of(38_672))
+  expect water.flow_at(57.64, -169.08) is none
+
+  // The nearest is the sea cell 73646, and the land cell 73554 is a little farther than this one.
+  expect world.height_at(-29.88, -37.88) > 0.0
+  expect world.cell_at(-29.88, -37.88) == 73_645 and world.sample(-29.88, -37.88).height == 1871
+  expect feature_at(world, -29.88, -37.88).kind == :range
+  expect world.origin_at(-29.88, -37.88)?.time == 0
+  flow = try water.flow_at(-29.88, -37.88)
+  expect flow.level == 1871 and flow.drains_to == 73_646
+
+  // The nearest is the land cell 54001.
+  expect world.height_at(-43.74, -155.41).round() == -216.0
+  expect world.cell_at(-43.74, -155.41) == 53_924 and world.sample(-43.74, -155.41).height == -1105
+
+  // These are the nearest, though the first is land beside two sea cells.
+  expect world.cell_at(-17.19, -55.41) == 67_634 and world.cell_at(26.6, -167.32) == 44_080
+  for number, cell in world.cells {
+    expect world.cell_at(cell.center.latitude, cell.center.longitude) == number
+  }
+}
