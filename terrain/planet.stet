@@ -6,7 +6,7 @@ import ../geology/history { Boundary }
 import ../geology/plates { Plate }
 import ../sphere/grid { Grid }
 import ../sphere/place { InvalidPlace, Place, place_of, point_at }
-import ../water/drainage { Drainage }
+import ../water/drainage { Diversion, Drainage }
 import ./coasts
 import ./features { Feature }
 import ./origins { Origin }
@@ -165,6 +165,9 @@ fn feature_of_each(cell_count: Size, all_features: [Feature]) -> List<Int?> {
 pub fn Planet.sample(self, latitude: F64, longitude: F64) -> Cell fails InvalidPlace {
   claim succeeds == place.is_on_globe(latitude, longitude)
   claim if succeeds { identical(result, @cells[@cell_at(latitude, longitude)]) }
+  claim if succeeds and @height_at(latitude, longitude) returns height {
+    result.is_land() == (height > 0.0)
+  }
 
   @cells[@cell_at(latitude, longitude)]
 }
@@ -212,6 +215,28 @@ pub fn Planet.drainage(self) -> Drainage {
   }
 
   drainage.work_out(@grid, @cells.map(cell => cell.height))
+}
+
+// The flow at a place is that of the cell that's sampled there, whether or not it's diverted.
+pub proof fn flow_is_of_the_sampled_cell(
+  planet: Planet,
+  diversions: [Diversion],
+  latitude: F64,
+  longitude: F64,
+) {
+  claim if planet.cell_at(latitude, longitude) returns cell
+      and planet.drainage() returns water
+      and water.flow_at(latitude, longitude) returns flow {
+    flow == water.flow_of(cell)
+  }
+
+  claim if planet.cell_at(latitude, longitude) returns cell
+      and planet.drainage() returns plain
+      and plain.flow_at(latitude, longitude) returns _
+      and plain.diverted(diversions) returns water
+      and water.flow_at(latitude, longitude) returns flow {
+    flow == water.flow_of(cell)
+  }
 }
 
 // Returns the five or six cells around this one, counterclockwise.
