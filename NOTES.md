@@ -10,10 +10,10 @@ None.
 4. No sea cell stands higher than a land cell, and ties in height are always settled the same way.
 5. Every range and trench names a boundary where its own plate collided with another.
 6. The same settings and random numbers give me the same planet.
-7. I can sample any latitude and longitude, and the coastlines agree with what I find there.
+7. I can sample any latitude and longitude, and a place samples as land exactly when the coastlines put it on land.
 8. Every cell of a range or a trench is within 1,000 km and three cell spacings of its origin's place.
 9. An origin is where and when the boundary that its feature names was really colliding.
-10. A seed gives me the same terrain as before.
+10. A seed gives me the same cells, boundaries, features, coastlines, lakes and rivers as before.
 11. From every land cell, water reaches the sea or its stand-in, and its level never rises on the way.
 12. The mouths' catchments add up to all the land, apart from a stand-in.
 13. All of a lake's water leaves by its outlet, and never comes back.
@@ -33,6 +33,7 @@ None.
 - A range stands higher by nine tenths of what collisions raised it, on average, with more on its peaks and less in its passes.
 - A range halves in about 45 million years once its collision is over. A trench ends with its collision.
 - No cell's height is 0: land is at least 1 m high, and sea at least 1 m deep.
+- Two cells tie for nearest to a place if their distances differ by no more than a micrometer, so that rounding doesn't settle it. Ties are common at longitudes that are multiples of 36 degrees. A place that's exactly between two triangles of cells slopes within either one, and takes its cell from the same three as its height.
 - Land is counted in cells, which differ a little in area. Their number is the share of land times the number of cells, rounded to the nearest, with a half rounded up.
 - A land cell's level is the least height that water must rise to, to get from there to the sea through neighbors. A sea cell's level is its height, and an inland sea is sea, however small. With no sea, the lowest cell stands in for it, with a level below all the others. Of cells that tie for lowest, that's the one with the lowest number. It still counts as land on the planet, but it's in no basin or river.
 - A lake is a connected group of cells whose level is above their height. They remain land, with their heights, and the coastlines don't go around them. Lakes are listed by their lowest cell numbers.

@@ -37,14 +37,16 @@ To see a planet, build the demo. It prints the highest and deepest cells, with w
 | A planet's | Is |
 |-|-|
 | `cells` | Each cell's `center`, `plate`, `crust` (ocean or continent), `age`, `height`, `feature` and `is_land()`. `neighbors(cell)` lists those around one. |
-| `sample(latitude, longitude)` | The cell at a place. `cell_at` gives its number instead. |
-| `height_at(latitude, longitude)` | A height that slopes evenly between cells, for drawing. Near a coast, its sign can differ from the cell's. |
+| `sample(latitude, longitude)` | The cell at a place, which is land exactly when the coastlines put that place on land. `cell_at` gives its number instead. |
+| `height_at(latitude, longitude)` | A height that slopes evenly between the three cells around a place, for drawing. The place is land if that's above 0, and otherwise it's sea. |
 | `coastlines` | Closed lines where `height_at` is 0, with the land on their left. |
 | `features` | The ranges and trenches, each with its `cells` and the `boundary` that caused it. A range `is_rising` if that boundary pushed any of its cells in the latest step. An active boundary doesn't tell you that, since the same plates may now collide somewhere else. |
 | `origin_at(latitude, longitude)` | When and where a cell of a range or a trench was made, or none for any other cell. A range's cell has the `time` of its hardest push, in millions of years ago, and the `place` on the boundary that it came from. That place has moved with the cell's plate, so it's still beside the range. A trench's time is 0, and its place is on its present boundary. `origin_of(cell)` takes a cell's number instead, such as one of a feature's `cells`. |
 | `boundaries` | Where two `plates` meet with one `motion`: colliding, parting or sliding. A range outlasts its collision, so past boundaries are listed too. `is_active()` tells them apart, and `lines` says where each last ran, which may be far from an old range that it raised. Draw a range's cause at its cells' origins. |
 | `drainage()` | Where its water goes. See Rivers and lakes, below. |
 | `plates` | Each plate's `pole()`, and its `speed()` in km per million years. |
+
+A place's cell is the nearest of those three that's land or sea as the place is, and a tie goes to the lower number. That's the nearest of all, except beside a coast, where it may even be across a plate boundary. `sample`, `cell_at`, `origin_at` and a drainage's `flow_at` all use that cell.
 
 Angles are in degrees, heights in meters and times in millions of years. `generate` fails with `InvalidSettings` if a setting is out of range. Longitudes wrap around, and sampling fails with `InvalidPlace` for a latitude beyond a pole or a number that isn't finite.
 
@@ -145,7 +147,7 @@ If a diversion can't be made, the whole list is refused with an `InvalidDiversio
 ## What's proved
 All of these rules share two limits.
 - **They hold for calls that return.** It isn't proved that a call never panics. Looking up a number that isn't a cell's, as with `flow_of`, does panic.
-- **The geometry is only tested.** That's which cell is at a latitude and longitude, which cells are neighbors, and what a moving plate covers or rides over. It's also where the boundaries are, whether each is colliding, parting or sliding, and which cells a collision pushes or pulls down. The proofs take those answers as given.
+- **The geometry is only tested.** That's which cells are around a latitude and longitude, which cells are neighbors, and what a moving plate covers or rides over. It's also where the boundaries are, whether each is colliding, parting or sliding, and which cells a collision pushes or pulls down. The proofs take those answers as given.
 
 The rules are:
 - **Plates.** After every step, each cell belongs to exactly one plate, and it's one of those that you asked for. The map shows that same plate.
@@ -153,6 +155,7 @@ The rules are:
 - **New floor.** It only appears on a cell whose nearest boundary is opening. Any other gap shows a copy of crust that its plate already had. A cell's age counts from when its crust formed. That rifts do get floor is only tested.
 - **Land.** The map has exactly `settings.land_count()` land cells, which is your share of 10 × resolution² + 2, rounded to the nearest. No cell's height is 0. That a half rounds up is only tested.
 - **The sea.** The land is the ground that stood highest before the sea was let in. Of cells that tied, those with lower numbers are dry. The heights themselves, both then and on the final map, are only tested.
+- **Sampling.** A place samples as land exactly when its `height_at` is above 0, though that one of its three cells is of the right kind is checked on every call. Its sample, origin and flow, diverted or not, are those of the cell that `cell_at` gives. That the coastlines run where `height_at` is 0 is only tested, and so is which cell of the right kind is chosen.
 - **Ranges and trenches.** Each names a colliding boundary between its own plate and another. For a range, that's the plate that pushed it hardest. For a trench, it's the plate that it sinks under, and a trench is all ocean floor. Which push counts as the hardest, and which cells make a range or a trench, are only tested.
 - **Origins.** Every cell of a range or a trench has one, and no other cell does. A trench's time is 0, and a range's is that of the push that counts as the cell's hardest. The place is only tested.
 - **Rising.** A range is still rising exactly when the boundary that it names pushes one of its cells in the latest step. A trench never is.
@@ -166,24 +169,25 @@ The rules are:
 The compiler also checks that `generate` reads no clock, file or random numbers other than yours, and that `diverted` can't change the drainage that you started from.
 
 ## What's checked at run time
-The proofs rest on five things that are checked as the code runs, as are many indexes and sums. A call panics if a check fails.
+The proofs rest on six things that are checked as the code runs, as are many indexes and sums. A call panics if a check fails.
 - New floor never replaces crust that its plate still carries.
 - Two pieces that compete for a cell are from different plates.
 - The collision that a range or a trench names was really recorded.
+- One of the three cells around a place is land or sea as the place is.
 - Every lake has an outlet, and every land cell but a stand-in has a neighbor to drain to.
 - Water never runs in a circle.
 
 ## What's only tested
 Everything else is tested on random planets with resolutions up to 32, and a fixed one at 96. One at 256 goes through the demo, which checks its land count, that its highest and deepest cells have a cause, and that it has a river and a lake.
-- The grid, and that sampling finds the nearest cell.
+- The grid, and that sampling finds the nearest cell of the right kind, with ties going to the lower number.
 - That no floor gets past a strip of continent that's at least a cell and a half wide.
 - How boundaries are classified, when each was first and last seen, and that its lines have the first plate on their left.
 - Where mountains rise, how they wear down, that 1,000 m makes a range or a trench, and that the heights show nine tenths of a range's rise.
 - That a range's origin is its cell's hardest push, that an origin is within 1,000 km and three cell spacings of its cell, and that it turns back onto the lines that its boundary had at that time.
-- That coastlines are closed, follow sea level and have the land on their left.
+- That coastlines are closed, follow sea level, have the land on their left and go around just the places that sample as land.
 - That the same random numbers give the same cells, plates, boundaries, features, origins and coastlines, whether or not you watch the steps.
 - Levels, lakes, outlets, where each cell drains, catchments and rivers, against plain versions of their rules, on small terrains that are full of ties.
 - The catchments and rivers of those terrains after many diversions, and which fault is named if a list has several.
 - That drainage and rivers take at most half as long as making the planet, and so does diverting every land cell, at resolution 48 and five shares of land.
-- That four fixed planets have the terrain that they've always had.
+- That four fixed planets have the terrain that they've always had, and two their lakes and rivers.
 - The plates' speeds, the cells' ages, and how much continent there is at first.

@@ -197,7 +197,7 @@ fn Small.planet(self) -> Planet {
   make(settings, @seed, @steps)
 }
 
-test "any place has the nearest cell, and a height from among those around it" (
+test "any place has a cell of its kind, the nearest if that is, and a height from those around" (
   small: Small,
   places: List<(F64, F64)>,
 ) {
@@ -215,7 +215,10 @@ test "any place has the nearest cell, and a height from among those around it" (
 
     km = world.cells.map(cell => place.km_between(point_of(cell.center), point_of(spot)))
     number = world.cell_at(spot.latitude, longitude)
-    expect km[number] < (try km.min()) + 1e-6
+    is_land = world.height_at(spot.latitude, longitude) > 0.0
+    expect world.cells[number].is_land() == is_land
+    nearest = try km.find_min_by(distance => distance)
+    if world.cells[nearest].is_land() == is_land { expect km[number] < km[nearest] + 1e-6 }
 
     around = (world.neighbors(number) + [number]).map(cell => F64(world.cells[cell].height))
     expect (try around.min()) - 1e-6
@@ -373,8 +376,8 @@ fn expect_lines_face_the_right_way(world: Planet) {
   stride = 3.81 / F64(world.cells.size).sqrt() / 3.0
   for boundary in world.boundaries.filter(each_one => each_one.is_active()) {
     for (left, right) in boundary.lines.flat_map(line => sides_of(line, stride)) {
-      expect world.sample(left.latitude, left.longitude).plate == boundary.plates.0
-      expect world.sample(right.latitude, right.longitude).plate == boundary.plates.1
+      expect planet.nearest_cell(world, left).plate == boundary.plates.0
+      expect planet.nearest_cell(world, right).plate == boundary.plates.1
     }
   }
 

@@ -12,6 +12,7 @@ import ./features { Feature }
 import ./origins { Origin }
 import ./relief { Texture }
 import ./sea
+import ./slope
 
 pub data Cell {
   center: Place,
@@ -161,7 +162,8 @@ fn feature_of_each(cell_count: Size, all_features: [Feature]) -> List<Int?> {
   feature_of
 }
 
-// Returns the cell at a latitude and longitude, which are in degrees.
+// Returns the cell at a latitude and longitude, which are in degrees. It's on the same side of the
+// coastlines as that place, so near a coast it may not be the nearest.
 pub fn Planet.sample(self, latitude: F64, longitude: F64) -> Cell fails InvalidPlace {
   claim succeeds == place.is_on_globe(latitude, longitude)
   claim if succeeds { identical(result, @cells[@cell_at(latitude, longitude)]) }
@@ -176,7 +178,7 @@ pub fn Planet.sample(self, latitude: F64, longitude: F64) -> Cell fails InvalidP
 pub fn Planet.cell_at(self, latitude: F64, longitude: F64) -> Int fails InvalidPlace {
   claim succeeds == place.is_on_globe(latitude, longitude)
 
-  @grid.nearest(point_at(latitude, longitude))
+  slope.cell_at(@grid, point_at(latitude, longitude), cell => @cells[cell].height)
 }
 
 // Returns when and where the range or trench at a latitude and longitude was made, if there's one.
@@ -199,8 +201,7 @@ pub fn Planet.origin_of(self, cell: Int) -> Origin? {
 pub fn Planet.height_at(self, latitude: F64, longitude: F64) -> F64 fails InvalidPlace {
   claim succeeds == place.is_on_globe(latitude, longitude)
 
-  corners = @grid.triangle_around(point_at(latitude, longitude))
-  corners.sum(((cell, weight)) => F64(@cells[cell].height) * weight)
+  slope.height_at(@grid, point_at(latitude, longitude), cell => @cells[cell].height)
 }
 
 // Works out where all the water goes. Each call does that afresh, so keep the result.

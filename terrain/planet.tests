@@ -108,3 +108,8 @@ fn nearest_of_its_kind(planet: Planet, latitude: F64, longitude: F64) -> List<In
     alike.all(other => km < km_between(planet.grid.centers[other], point) + 1e-8)
   })
 }
+
+// Boundaries run halfway between cells' centers, even by a coast, where sampling may differ.
+pub fn nearest_cell(planet: Planet, spot: Place) -> Cell {
+  planet.cells[planet.grid.nearest(point_at(spot.latitude, spot.longitude))]
+}

@@ -5,6 +5,7 @@ part diversions, journeys
 import math { pi }
 import ../sphere/grid { Grid }
 import ../sphere/place { InvalidPlace, point_at, radius_km }
+import ../terrain/slope
 import ./basins
 import ./circles
 import ./courses
@@ -127,7 +128,7 @@ pub fn work_out(take grid: Frozen<Grid>, take heights: List<Int>) -> Drainage {
 pub fn Drainage.flow_at(self, latitude: F64, longitude: F64) -> Flow? fails InvalidPlace {
   claim succeeds == place.is_on_globe(latitude, longitude)
 
-  @flow_of(@grid.nearest(point_at(latitude, longitude)))
+  @flow_of(slope.cell_at(@grid, point_at(latitude, longitude), cell => @heights[cell]))
 }
 
 // Like `flow_at`, but takes a position in the planet's `cells`.
