@@ -798,3 +798,29 @@ test "a place near a coast is a cell on its own side of the coastline" {
     expect world.cell_at(cell.center.latitude, cell.center.longitude) == number
   }
 }
+
+test "a number that isn't a cell's is refused, and the program goes on" {
+  set_time_limit(120s)
+  var simulation = start(usual, 2)
+  for _ in 0..40 { simulation.step() }
+  world = simulation.planet()
+  water = world.drainage()
+  found = water.rivers(100_000.0)
+  for number in [92_162, -1, 4_294_967_296] {
+    message = "there's no cell with the number {number}"
+    expect refusal_of(() => water.flow_of(number)) == message
+    expect refusal_of(() => found.river_of(number)) == message
+    expect refusal_of(() => world.origin_of(number)) == message
+    expect refusal_of(() => world.neighbors(number)) == message
+    expect refusal_of(() => simulation.plate_of(number)) == message
+  }
+
+  expect water.flow_of(92_161)?.drains_to == 87_603 and found.river_of(92_161) is none
+  expect world.origin_of(92_161) is none and simulation.plate_of(92_161) == 6
+  expect world.neighbors(92_161) == [73_922, 73_828, 92_067, 92_160, 87_603, 87_602]
+}
+
+fn refusal_of<T, E: Shown>(look_up: fn() -> T fails E) -> Text? {
+  _ = look_up() catch e { return "{e}" }
+  none
+}
