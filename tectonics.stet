@@ -152,9 +152,9 @@ pub fn Simulation.cell_count(self) -> Size { @drift.grid.size() }
 pub fn Simulation.plate_count(self) -> Size { @drift.plates.size }
 
 pub fn Simulation.plate_of(self, cell: Int) -> Int {
-  require 0 <= cell < @cell_count()
   claim never panics
-  claim 0 <= result < @plate_count()
+  claim succeeds == (0 <= cell < @cell_count())
+  claim if succeeds { 0 <= result < @plate_count() }
 
   @drift.surface[cell].plate
 }

@@ -191,8 +191,9 @@ pub fn Planet.origin_at(self, latitude: F64, longitude: F64) -> Origin? fails In
 
 // Like `origin_at`, but takes a position in `cells`, such as one of a feature's.
 pub fn Planet.origin_of(self, cell: Int) -> Origin? {
-  require 0 <= cell < @cells.size
-  claim (result is none) == (@cells[cell].feature is none)
+  claim never panics
+  claim succeeds == (0 <= cell < @cells.size)
+  claim if succeeds { (result is none) == (@cells[cell].feature is none) }
 
   @origins.get(cell)
 }
@@ -242,7 +243,8 @@ pub proof fn flow_is_of_the_sampled_cell(
 
 // Returns the five or six cells around this one, counterclockwise.
 pub fn Planet.neighbors(self, cell: Int) -> List<Int> {
-  require 0 <= cell < @cells.size
+  claim never panics
+  claim succeeds == (0 <= cell < @cells.size)
 
   @grid.neighbors(cell).map(other => Int(other))
 }

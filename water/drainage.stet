@@ -133,7 +133,8 @@ pub fn Drainage.flow_at(self, latitude: F64, longitude: F64) -> Flow? fails Inva
 
 // Like `flow_at`, but takes a position in the planet's `cells`.
 pub fn Drainage.flow_of(self, cell: Int) -> Flow? {
-  require 0 <= cell < @cell_count()
+  claim never panics
+  claim succeeds == (0 <= cell < @cell_count())
 
   @flows[cell]
 }

@@ -39,7 +39,8 @@ pub type Rivers {
 
 // Returns the river that a cell is in, as a position in `all`.
 pub fn Rivers.river_of(self, cell: Int) -> Int? {
-  require 0 <= cell < @cell_count()
+  claim never panics
+  claim succeeds == (0 <= cell < @cell_count())
 
   @river_of_each[cell]
 }
