@@ -19,6 +19,7 @@ None.
 13. All of a lake's water leaves by its outlet, and never comes back.
 14. A cell that I diverted drains where I said, and every other cell drains where it did.
 15. Diverting never changes a level, a lake or the drainage that I started from.
+16. Looking up a cell by any number gives an answer or an error that I can catch.
 
 ## Other rules
 - Every planet is the size of the Earth. The resolution can be up to 20,724, so that cells can be numbered in 32 bits, though memory runs out long before that.

@@ -48,7 +48,7 @@ To see a planet, build the demo. It prints the highest and deepest cells, with w
 
 A place's cell is the nearest of those three that's land or sea as the place is, and a tie goes to the lower number. That's the nearest of all, except beside a coast, where it may even be across a plate boundary. `sample`, `cell_at`, `origin_at` and a drainage's `flow_at` all use that cell.
 
-Angles are in degrees, heights in meters and times in millions of years. `generate` fails with `InvalidSettings` if a setting is out of range. Longitudes wrap around, and sampling fails with `InvalidPlace` for a latitude beyond a pole or a number that isn't finite.
+Angles are in degrees, heights in meters and times in millions of years. `generate` fails with `InvalidSettings` if a setting is out of range. Longitudes wrap around, and sampling fails with `InvalidPlace` for a latitude beyond a pole or a number that isn't finite. `neighbors`, `origin_of`, `plate_of`, `flow_of` and `river_of` fail with `InvalidCell` for a number that isn't a cell's, and its `cell` is that number. `cells` is a plain list, so use `cells.get(number)` for a number that may be wrong.
 
 `generate` takes 40 steps of two million years, unless you pass `steps`. To watch them, make a `Simulation.new(settings, edit rng)`, and call its `step()`, `plate_of(cell)` and `planet()`.
 
@@ -146,7 +146,7 @@ If a diversion can't be made, the whole list is refused with an `InvalidDiversio
 
 ## What's proved
 All of these rules share two limits.
-- **They hold for calls that return.** It isn't proved that a call never panics. Looking up a number that isn't a cell's, as with `flow_of`, does panic.
+- **They hold for calls that return.** Apart from the five lookups by a cell's number, it isn't proved that a call never panics.
 - **The geometry is only tested.** That's which cells are around a latitude and longitude, which cells are neighbors, and what a moving plate covers or rides over. It's also where the boundaries are, whether each is colliding, parting or sliding, and which cells a collision pushes or pulls down. The proofs take those answers as given.
 
 The rules are:
@@ -164,6 +164,7 @@ The rules are:
 - **Rivers.** A cell is in a river exactly when `area_of` its catchment is at least the area that you gave. It's in only one, which `river_of` gives, and each of a river's cells drains to the next. Where one river ends and another goes on is only tested, and so are `area_of` and the rivers' order, catchments, `joins`, lines and lengths.
 - **Diversions.** A cell that you listed drains where you said, and every other drains where it did. Levels and lakes are unchanged. Two orders of a list that are both accepted give the same flows and mouths. The rules above for drainage, lakes and rivers hold for the new drainage too, and the same parts are only tested.
 - **Refused diversions.** A list with no fault is never refused, and a refusal names a diversion in your list, with a reason that's true of it. A list with a fault never gives you a drainage, though for a circle that rests on the check on every call. That a circle gives you the `:circle` error, and not a panic, is only tested.
+- **Cells' numbers.** `neighbors`, `origin_of`, `plate_of`, `flow_of` and `river_of` never panic. Each fails exactly when the number isn't a cell's, with an error that holds that number.
 - **Other refusals.** Settings, latitudes and rivers' areas are refused exactly when they're out of range or aren't finite, and longitudes exactly when they aren't finite.
 
 The compiler also checks that `generate` reads no clock, file or random numbers other than yours, and that `diverted` can't change the drainage that you started from.

@@ -9,7 +9,7 @@ import ./geology/crust
 import ./geology/drift { Drift }
 import ./geology/history
 import ./geology/plates
-import ./sphere/grid { Grid }
+import ./sphere/grid { Grid, check_cell }
 import ./sphere/place
 import ./terrain/features
 import ./terrain/origins
@@ -39,6 +39,7 @@ pub type InvalidDiversion = drainage.InvalidDiversion
 pub type DiversionFault = drainage.DiversionFault
 pub type Place = place.Place
 pub type InvalidPlace = place.InvalidPlace
+pub type InvalidCell = grid.InvalidCell
 
 // Makes a planet by letting its plates drift for `steps` steps of two million years. It uses
 // no port, such as the clock, so the same arguments always give the same planet.
@@ -151,10 +152,12 @@ pub fn Simulation.cell_count(self) -> Size { @drift.grid.size() }
 // It includes any plate that has sunk altogether, and so has no cells left.
 pub fn Simulation.plate_count(self) -> Size { @drift.plates.size }
 
-pub fn Simulation.plate_of(self, cell: Int) -> Int {
+pub fn Simulation.plate_of(self, cell: Int) -> Int fails InvalidCell {
   claim never panics
   claim succeeds == (0 <= cell < @cell_count())
+  claim if fails refusal { refusal.cell == cell }
   claim if succeeds { 0 <= result < @plate_count() }
 
+  check_cell(cell, @cell_count())
   @drift.surface[cell].plate
 }

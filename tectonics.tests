@@ -808,6 +808,7 @@ test "a number that isn't a cell's is refused, and the program goes on" {
   found = water.rivers(100_000.0)
   for number in [92_162, -1, 4_294_967_296] {
     message = "there's no cell with the number {number}"
+    expect water.flow_of(number) fails InvalidCell(refusal) and refusal.cell == number
     expect refusal_of(() => water.flow_of(number)) == message
     expect refusal_of(() => found.river_of(number)) == message
     expect refusal_of(() => world.origin_of(number)) == message

@@ -19,11 +19,24 @@ pub type Grid {
   tiles_across: Int,
   landmarks: List<u32>,
 }
+  claim @rings.size == @centers.size
 
 // A cell's neighbors.
 type Ring { cells: [u32; 6] = [0; 6], count: u8 = 0 }
+  claim @count <= 6
 
 pub fn cell_count(resolution: Resolution) -> Size { 10 * resolution * resolution + 2 }
+
+// A number that a caller gave for a cell, but that no cell has.
+pub data InvalidCell { cell: Int }
+
+InvalidCell is Shown {
+  fn text(self) -> Text { "there's no cell with the number {@cell}" }
+}
+
+pub fn check_cell(cell: Int, count: Size) fails InvalidCell {
+  if not 0 <= cell < count { fail InvalidCell { cell } }
+}
 
 pub fn Grid.new(resolution: Resolution) -> Grid {
   var grid = Grid { centers: [], rings: [], tiles_across: 2 * resolution, landmarks: [] }

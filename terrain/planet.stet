@@ -4,7 +4,7 @@ import ../geology/crust { CrustKind }
 import ../geology/drift { Drift }
 import ../geology/history { Boundary }
 import ../geology/plates { Plate }
-import ../sphere/grid { Grid }
+import ../sphere/grid { Grid, InvalidCell, check_cell }
 import ../sphere/place { InvalidPlace, Place, place_of, point_at }
 import ../water/drainage { Diversion, Drainage }
 import ./coasts
@@ -44,6 +44,7 @@ pub type Planet {
   // The height that the plates gave each cell, before there was any sea.
   pub readonly ground: ProofOnly<List<Int>>,
 }
+  claim @cells.size == @grid.size()
   claim every cell in @cells { 0 <= cell.plate < @plates.size and cell.height != 0 }
   claim is_highest_ground_dry(@cells, @ground)
 
@@ -186,15 +187,17 @@ pub fn Planet.origin_at(self, latitude: F64, longitude: F64) -> Origin? fails In
   claim succeeds == place.is_on_globe(latitude, longitude)
   claim if succeeds { identical(result, @origin_of(@cell_at(latitude, longitude))) }
 
-  @origin_of(@cell_at(latitude, longitude))
+  @origins.get(@cell_at(latitude, longitude))
 }
 
 // Like `origin_at`, but takes a position in `cells`, such as one of a feature's.
-pub fn Planet.origin_of(self, cell: Int) -> Origin? {
+pub fn Planet.origin_of(self, cell: Int) -> Origin? fails InvalidCell {
   claim never panics
   claim succeeds == (0 <= cell < @cells.size)
+  claim if fails refusal { refusal.cell == cell }
   claim if succeeds { (result is none) == (@cells[cell].feature is none) }
 
+  check_cell(cell, @cells.size)
   @origins.get(cell)
 }
 
@@ -242,9 +245,11 @@ pub proof fn flow_is_of_the_sampled_cell(
 }
 
 // Returns the five or six cells around this one, counterclockwise.
-pub fn Planet.neighbors(self, cell: Int) -> List<Int> {
+pub fn Planet.neighbors(self, cell: Int) -> List<Int> fails InvalidCell {
   claim never panics
   claim succeeds == (0 <= cell < @cells.size)
+  claim if fails refusal { refusal.cell == cell }
 
+  check_cell(cell, @cells.size)
   @grid.neighbors(cell).map(other => Int(other))
 }

@@ -3,7 +3,7 @@
 part diversions, journeys
 
 import math { pi }
-import ../sphere/grid { Grid }
+import ../sphere/grid { Grid, InvalidCell, check_cell }
 import ../sphere/place { InvalidPlace, point_at, radius_km }
 import ../terrain/slope
 import ./basins
@@ -128,14 +128,16 @@ pub fn work_out(take grid: Frozen<Grid>, take heights: List<Int>) -> Drainage {
 pub fn Drainage.flow_at(self, latitude: F64, longitude: F64) -> Flow? fails InvalidPlace {
   claim succeeds == place.is_on_globe(latitude, longitude)
 
-  @flow_of(slope.cell_at(@grid, point_at(latitude, longitude), cell => @heights[cell]))
+  @flows[slope.cell_at(@grid, point_at(latitude, longitude), cell => @heights[cell])]
 }
 
 // Like `flow_at`, but takes a position in the planet's `cells`.
-pub fn Drainage.flow_of(self, cell: Int) -> Flow? {
+pub fn Drainage.flow_of(self, cell: Int) -> Flow? fails InvalidCell {
   claim never panics
   claim succeeds == (0 <= cell < @cell_count())
+  claim if fails refusal { refusal.cell == cell }
 
+  check_cell(cell, @cell_count())
   @flows[cell]
 }
 

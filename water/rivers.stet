@@ -1,6 +1,6 @@
 // Joins the cells that drain enough land into rivers.
 
-import ../sphere/grid { Grid }
+import ../sphere/grid { Grid, InvalidCell, check_cell }
 import ../sphere/place { Place, km_over_ground, place_of }
 import ../sphere/regions { Edge }
 import ../terrain/coasts
@@ -38,10 +38,12 @@ pub type Rivers {
   }
 
 // Returns the river that a cell is in, as a position in `all`.
-pub fn Rivers.river_of(self, cell: Int) -> Int? {
+pub fn Rivers.river_of(self, cell: Int) -> Int? fails InvalidCell {
   claim never panics
   claim succeeds == (0 <= cell < @cell_count())
+  claim if fails refusal { refusal.cell == cell }
 
+  check_cell(cell, @cell_count())
   @river_of_each[cell]
 }
 
