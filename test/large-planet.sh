@@ -26,12 +26,18 @@ grep -q '^Highest: 9,076 m at 9.1, 85.1, .* plates 9 and 11 collided. The range 
 grep -qx 'Longest river: 3,209 km from .* to .*' report
 grep -qx 'Largest lake: 311 cells at a level of 1,060 m, up to 361 m deep, with its outlet at 25.9, 178.8' report
 
-# No catchment is this large, and a bad area is refused before any map is saved.
+# No catchment is this large.
 ./demo --seed 2 --rows 10 --river-area 5000000 > report
 [ "$(grep -c '^Longest river' report)" -eq 0 ]
+
+# An area of 0 is fine.
+./demo --seed 2 --resolution 8 --rows 10 --river-area 0 > report
+grep -q '^Longest river: ' report
+
+# A bad area is refused at once, though this planet would take minutes, and no map is saved.
 rm ./*.bmp
 status=0
-./demo --resolution 4 --river-area=-1 2> refusal || status=$?
+timeout 1 ./demo --resolution 1024 --river-area=-1 2> refusal || status=$?
 [ $status -eq 1 ]
 grep -q 'least area has to be finite and at least 0, not -1' refusal
 [ ! -e relief.bmp ]
