@@ -3,7 +3,7 @@
 import cli
 import io
 import random
-import tectonics { Cell, Lake, Place, Planet, River, Settings }
+import tectonics { Cell, InvalidArea, InvalidSettings, Lake, Place, Planet, River, Settings }
 import ./maps
 
 // Makes a planet, and saves maps of it in the current folder.
@@ -23,6 +23,11 @@ type Rows = Int where 1 <= it <= 23_000
 Options is cli.Cli
 
 fn main() -> u8 {
+  // Making a planet can take minutes, so no option is refused after that.
+  claim if tectonics.generate returned _ {
+    not fails InvalidSettings and not fails InvalidArea and if succeeds { result == 0 }
+  }
+
   options = cli.read<Options>("demo") catch e { return cli.report(e) }
   settings = Settings {
     resolution: options.resolution,
