@@ -28,7 +28,7 @@ fn main() {
 }
 ```
 
-To see a planet, build the demo. It prints the highest and deepest cells, with whether the highest is still rising and when it was pushed hardest, and then the longest river and the lake with most cells. It saves relief.bmp, ages.bmp and plates.bmp in the current folder. The first has the lakes, and the rivers that drain at least `--river-area` km², which is 100,000 unless you give it. On the last, colliding boundaries are red, parting ones blue and sliding ones green.
+To see a planet, build the demo. It prints the highest and deepest cells, with whether the highest is still rising and when it was pushed hardest, and then the longest river and the lake with most cells. It saves relief.bmp, ages.bmp and plates.bmp in the current folder. The first has the lakes, and the rivers that drain at least `--river-area` km², which is 100,000 unless you give it. On the last, colliding boundaries are red, parting ones blue and sliding ones green. It refuses a bad option before it makes anything.
 
     stet build demo/main.stet -o tmp/demo
     tmp/demo --seed 2 --plates 12 --land 0.3
@@ -104,7 +104,7 @@ fn main() {
 
 Where rivers meet, the one with the greatest catchment goes on, and each other `joins` it. A river has its `cells` from the source down, its last cell's `catchment`, a `line` and that line's `length` in km. The line goes through its cells' centers and ends on the coastline, or at the next cell's center if it joins a river or reaches the stand-in. NOTES.md has the rules for flat ground and ties.
 
-`flow_at` refuses a place as sampling does, and `rivers` fails with `InvalidArea` if the area is negative or isn't finite. Each call of `drainage()` works it out afresh, so keep the result. With its rivers, that takes at most about 3% of the time that making the planet does.
+`flow_at` refuses a place as sampling does, and `rivers` fails with `InvalidArea` if the area is negative or isn't finite. `tectonics.check_river_area(least_area)` fails in the same way, with no need for a planet. Each call of `drainage()` works it out afresh, so keep the result. With its rivers, that takes at most about 3% of the time that making the planet does.
 
 ## Diverting a river
 A `Diversion` is a land `cell` and the neighbor that it `drains_to`, which may be land or sea. The planet's `cell_at` and `neighbors` give you their numbers. `diverted` takes a list of them and returns a new drainage, whose catchments, mouths and rivers follow the new courses. Levels, lakes and the drainage that you started from stay as they are.
@@ -165,7 +165,7 @@ The rules are:
 - **Diversions.** A cell that you listed drains where you said, and every other drains where it did. Levels and lakes are unchanged. Two orders of a list that are both accepted give the same flows and mouths. The rules above for drainage, lakes and rivers hold for the new drainage too, and the same parts are only tested.
 - **Refused diversions.** A list with no fault is never refused, and a refusal names a diversion in your list, with a reason that's true of it. A list with a fault never gives you a drainage, though for a circle that rests on the check on every call. That a circle gives you the `:circle` error, and not a panic, is only tested.
 - **Cells' numbers.** `neighbors`, `origin_of`, `plate_of`, `flow_of` and `river_of` never panic. Each fails exactly when the number isn't a cell's, with an error that holds that number.
-- **Other refusals.** Settings, latitudes and rivers' areas are refused exactly when they're out of range or aren't finite, and longitudes exactly when they aren't finite.
+- **Other refusals.** Settings, latitudes and rivers' areas are refused exactly when they're out of range or aren't finite, and longitudes exactly when they aren't finite. The demo never refuses its settings or its area once its planet is made.
 
 The compiler also checks that `generate` reads no clock, file or random numbers other than yours, and that `diverted` can't change the drainage that you started from.
 

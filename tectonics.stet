@@ -61,6 +61,14 @@ pub fn generate(settings: Settings, edit rng: random.Rng, steps: Size = 40) -> P
   simulation.planet()
 }
 
+// Fails just if a drainage's `rivers` would, so that an area can be refused before a planet is
+// made.
+pub fn check_river_area(least_area: F64) fails InvalidArea {
+  claim succeeds == (least_area >= 0.0 and least_area.is_finite())
+
+  drainage.check_least_area(least_area)
+}
+
 pub data Settings {
   // The globe has 10 * resolution^2 + 2 cells, which are about 7,700 / resolution km apart.
   resolution: Int,

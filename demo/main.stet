@@ -35,6 +35,8 @@ fn main() -> u8 {
     land_share: options.land,
   }
 
+  // `generate` checks the settings before it makes anything.
+  tectonics.check_river_area(options.river_area)
   var rng = random.new(options.seed)
   planet = tectonics.generate(settings, edit rng, options.steps)
   water = planet.drainage()

@@ -34,13 +34,21 @@ grep -qx 'Largest lake: 311 cells at a level of 1,060 m, up to 361 m deep, with 
 ./demo --seed 2 --resolution 8 --rows 10 --river-area 0 > report
 grep -q '^Longest river: ' report
 
-# A bad area is refused at once, though this planet would take minutes, and no map is saved.
+# A bad option is refused at once, though this planet would take minutes, and no map is saved.
+expect_refusal() {
+  status=0
+  timeout 1 ./demo --resolution 1024 "$1" 2> refusal || status=$?
+  [ $status -eq "$2" ]
+  grep -q "$3" refusal
+  [ ! -e relief.bmp ]
+}
+
 rm ./*.bmp
-status=0
-timeout 1 ./demo --resolution 1024 --river-area=-1 2> refusal || status=$?
-[ $status -eq 1 ]
-grep -q 'least area has to be finite and at least 0, not -1' refusal
-[ ! -e relief.bmp ]
+expect_refusal --river-area=-1 1 'least area has to be finite and at least 0, not -1'
+expect_refusal --plates=0 1 'plate count has to be'
+expect_refusal --land=2 1 'share of land has to be'
+expect_refusal --steps=-1 2 'steps must be at least 0'
+expect_refusal --rows=0 2 'rows must be 1 to'
 
 # With no land, there's no river or lake to print, and the maps are still saved.
 ./demo --seed 2 --resolution 24 --land 0 --rows 10 > report

@@ -100,6 +100,10 @@ InvalidArea is Shown {
   }
 }
 
+pub fn check_least_area(area: F64) fails InvalidArea {
+  if area < 0.0 or not area.is_finite() { fail InvalidArea { area } }
+}
+
 pub fn work_out(take grid: Frozen<Grid>, take heights: List<Int>) -> Drainage {
   require heights.size == grid.size()
   claim result.heights == heights and result.stand_in == levels.stand_in(heights)
@@ -158,6 +162,6 @@ pub fn Drainage.rivers(self, least_area: F64) -> Rivers fails InvalidArea {
     }
   }
 
-  if least_area < 0.0 or not least_area.is_finite() { fail InvalidArea { area: least_area } }
+  check_least_area(least_area)
   rivers.find_all(@grid, @heights, @flows, catchment => @area_of(catchment) >= least_area)
 }
