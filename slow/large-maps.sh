@@ -15,6 +15,14 @@ measure() {
   echo "$*: $((peak / 1000000)) MB"
 }
 
+# At any size, the demo has room for the planet, one picture and its file, and little else.
+measure --resolution 24 --rows 1
+planet=$peak
+for rows in 700 1300 2100; do
+  measure --resolution 24 --rows $rows
+  [ $((peak - planet)) -le $((5 * $(wc -c < relief.bmp) / 2)) ]
+done
+
 measure --seed 2 --rows 4000
 for map in relief ages plates; do
   [ "$(wc -c < $map.bmp)" -eq 128000054 ]
