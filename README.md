@@ -33,6 +33,8 @@ To see a planet, build the demo. It prints the highest and deepest cells, with w
     stet build demo/main.stet -o tmp/demo
     tmp/demo --seed 2 --plates 12 --land 0.3
 
+Its memory is the planet's, and twice the size of one map's file. With `--rows 4000`, each file is 128 MB and the run takes about 280 MB. `slow/large-maps.sh` measures that.
+
 ## What you get
 | A planet's | Is |
 |-|-|
