@@ -64,6 +64,8 @@ The globe has 10 × resolution² + 2 cells. The same random numbers give much th
 
 Those are for 12 plates. At resolution 96, a thousand plates take 6 s, and one for each cell takes 13 s and 600 MB.
 
+**A narrow continent doesn't stop another.** Plates close by up to 200 km in a step, and much of a continent can pass under a narrower strip of another and come up behind it. Head on at 9 cm a year, at resolution 256, about 80% gets past a strip 60 km wide, a third past 120 km and 1% past 240 km. A coarser grid lets more past, and two ocean floors do much the same. NOTES.md has the rule.
+
 ## Rivers and lakes
 Following the slope would end in a pit. So each pit fills until it overflows, and all water gets to the sea. The planet's heights and coastlines stay as they are.
 
@@ -184,6 +186,7 @@ The proofs rest on six things that are checked as the code runs, as are many ind
 Everything else is tested on random planets with resolutions up to 32, and a fixed one at 96. One at 256 goes through the demo, which checks its land count, that its highest and deepest cells have a cause, and that it has a river and a lake.
 - The grid, and that sampling finds the nearest cell of the right kind, with ties going to the lower number.
 - That no floor gets past a strip of continent that's at least a cell and a half wide.
+- How much crust gets past a strip of its like.
 - How boundaries are classified, when each was first and last seen, and that its lines have the first plate on their left.
 - Where mountains rise, how they wear down, that 1,000 m makes a range or a trench, and that the heights show nine tenths of a range's rise.
 - That a range's origin is its cell's hardest push, that an origin is within 1,000 km and three cell spacings of its cell, and that it turns back onto the lines that its boundary had at that time.

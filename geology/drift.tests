@@ -255,3 +255,46 @@ test "all the crust that a plate carries wears down, unless a collision pushes i
     }
   }
 }
+
+// Plates 0 and 1 meet head on, with the same kind of crust. Plate 0 wins, but it's only a strip,
+// and behind it is the floor of plate 2, which moves with it. Returns the percentage of plate 1
+// that shows again, of what has gone right under the strip where they're fastest.
+fn percent_past(resolution: Int, kind: CrustKind, strip_km: F64, closing: F64, steps: Size) -> F64 {
+  grid = Grid.new(resolution)
+  far_shore = strip_km / place.radius_km
+  owners = grid.centers.map(center => {
+    if center.z < 0.0 { 1 } else if center.z < far_shore { 0 } else { 2 }
+  })
+
+  first_crust =
+    owners.map(plate => Crust { kind: if plate == 2 { :ocean } else { kind }, formed: -100 })
+  all_plates = [0.0, 180.0, 0.0].map(
+    longitude => plates.turning_about(point_at(0.0, longitude), closing / 2.0)
+  )
+  var world = Drift.new(grid, all_plates, owners, first_crust)
+  for _ in 0..steps { world.step() }
+
+  turns_back = all_plates.map(plate => plates.rotation(plate, -world.time))
+  behind = world.surface.filter(piece => {
+    center = grid.centers[piece.cell]
+    center.x.abs() < 0.25
+      and turns_back[0].apply(center).z > far_shore
+      and turns_back[1].apply(center).z < 0.0
+  })
+
+  expect behind.size > 50
+  100.0 * F64(behind.count(piece => piece.plate == 1 and piece.crust.formed < 0)) / F64(behind.size)
+}
+
+// NOTES.md and README.md give these figures.
+test "much of a continent gets past a strip of another that's narrower than a step" {
+  set_time_limit(120s)
+  (strip_km, percent, give_or_take) = each((60.0, 80.0, 3.0), (120.0, 35.0, 3.0), (240.0, 1.0, 0.5))
+  expect percent_past(256, :continent, strip_km, 90.0, 10).is_near(percent, give_or_take)
+}
+
+test "little crust gets past its like, where that's two cells wider than a step" {
+  (resolution, closing, steps) = each((24, 100.0, 30), (48, 30.0, 40), (48, 100.0, 15))
+  strip_km = closing * F64(step_length) + 2.0 * Grid.new(resolution).spacing_km()
+  expect percent_past(resolution, each(CrustKind.all), strip_km, closing, steps) < 2.0
+}
