@@ -187,7 +187,7 @@ Everything else is tested on random planets with resolutions up to 32, and a fix
 - The grid, and that sampling finds the nearest cell of the right kind, with ties going to the lower number.
 - That no floor gets past a strip of continent that's at least a cell and a half wide.
 - How much crust gets past a strip of its like.
-- How boundaries are classified, when each was first and last seen, and that its lines have the first plate on their left.
+- How boundaries are classified, how far their direction is averaged, when each was first and last seen, and that its lines have the first plate on their left.
 - Where mountains rise, how they wear down, that 1,000 m makes a range or a trench, and that the heights show nine tenths of a range's rise.
 - That a range's origin is its cell's hardest push, that an origin is within 1,000 km and three cell spacings of its cell, and that it turns back onto the lines that its boundary had at that time.
 - That coastlines are closed, follow sea level, have the land on their left and go around just the places that sample as land.

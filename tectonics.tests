@@ -478,6 +478,14 @@ test "a trench's origin is on its present boundary" {
   }
 }
 
+test "a short bend in a sliding boundary can be a collision" {
+  set_time_limit(120s)
+  collision = try make(usual, 2).boundaries
+    .first_where(boundary => boundary.plates == (1, 4) and boundary.motion == :colliding)
+  line = try collision.lines.first_where(line => is_at(line[0], -21.64, -102.83))
+  expect collision.is_active() and line.size == 4 and is_at(line[3], -21.04, -103.48)
+}
+
 // Returns a map from the start, and one from after each step.
 fn watch(settings: Settings, seed: Int, steps: Size) -> List<Planet> {
   var simulation = start(settings, seed)

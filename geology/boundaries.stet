@@ -22,8 +22,10 @@ pub data Stretch { meeting: Meeting, contacts: List<Contact> }
 // Plates are sliding if they pass within 20 degrees of parallel to their boundary.
 const sliding_sine = F64(20).to_radians().sin()
 
-// Cells' edges zigzag, so a boundary's direction is averaged over this far on either side.
-const smoothing_km = 400.0
+// Cells' edges zigzag, so a boundary's direction is averaged over up to this far on either side.
+// Each edge gets it at most about half a cell spacing further.
+const smoothing_km = 200.0
+const edges_per_spacing = 2.0
 const least_smoothing_edges = 3
 
 pub fn meeting_of(plate: Int, other: Int, motion: Motion) -> Meeting {
@@ -82,7 +84,8 @@ fn contacts_along(
 
 // A short border may curl right around a small plate, so this stops short of its far side.
 fn smoothing_edges(grid: Grid, border: [Edge]) -> Int {
-  usual = max((smoothing_km / grid.spacing_km()).to_int_clamped(), least_smoothing_edges)
+  edges = (edges_per_spacing * smoothing_km / grid.spacing_km()).to_int_clamped()
+  usual = max(edges, least_smoothing_edges)
   (border.size / 2 - 1).clamp(1, usual)
 }
 

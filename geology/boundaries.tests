@@ -114,3 +114,21 @@ fn expect_facing_outward(radius: Radius, others: Int, seed: Int) {
     if degrees_out.abs() > 60.0 { expect contact.meeting.motion != :sliding }
   }
 }
+
+// NOTES.md gives these figures.
+test "a direction is averaged over about 180 km each way, or three edges on a coarse grid" {
+  (resolution, edges) = each((24, 3), (76, 3), (77, 4), (95, 4), (96, 5), (256, 13))
+  grid = Grid.new(resolution)
+  up = point_at(50.0, 20.0)
+  border = regions.outlines(grid, cell => some(grid.centers[cell].dot(up) > 0.0))[0]
+  expect smoothing_edges(grid, border) == edges
+
+  reaches = List.filled_by(border.size - edges, at => {
+    place.km_between(border[at].middle(grid), border[at + edges].middle(grid))
+  })
+
+  // Among hexagons, an edge gets from √3/4 to 1/2 of a spacing along, by the border's direction.
+  km = reaches.sum() / F64(reaches.size)
+  expect 0.433 < km / F64(edges) / grid.spacing_km() < 0.5
+  if edges > 3 { expect 140.0 < km < 200.0 }
+}
