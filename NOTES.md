@@ -1,31 +1,23 @@
 # Notes
 
-## Open questions
-None.
-
 ## Rules that must always hold
 1. After every step, each cell belongs to exactly one plate.
 2. Where ocean meets continent, the ocean crust is the one that sinks.
-3. The map has exactly as many land cells as I asked for.
-4. No sea cell stands higher than a land cell, and ties in height are always settled the same way.
-5. Every range and trench names a boundary where its own plate collided with another.
-6. The same settings and random numbers give me the same planet.
-7. I can sample any latitude and longitude, and a place samples as land exactly when the coastlines put it on land.
-8. Every cell of a range or a trench is within 1,000 km and three cell spacings of its origin's place.
-9. An origin is where and when the boundary that its feature names was really colliding.
-10. A seed gives me the same cells, boundaries, features, coastlines, lakes and rivers as before.
-11. From every land cell, water reaches the sea or its stand-in, and its level never rises on the way.
-12. The mouths' catchments add up to all the land, apart from a stand-in.
-13. All of a lake's water leaves by its outlet, and never comes back.
-14. A cell that I diverted drains where I said, and every other cell drains where it did.
-15. Diverting never changes a level, a lake or the drainage that I started from.
-16. Looking up a cell by any number gives an answer or an error that I can catch.
+3. The map has exactly as many land cells as I asked for. No sea cell stands higher than a land cell, and ties in height are always settled the same way.
+4. Every range and trench names a boundary where its own plate collided with another. Each of its cells has an origin, which is where and when that boundary was really colliding, and is within 1,000 km and three cell spacings of the cell.
+5. The same settings and random numbers give me the same planet, in this version and in every later one. A seed keeps its cells, boundaries, features, coastlines, lakes and rivers.
+6. I can sample any latitude and longitude, and a place samples as land exactly when the coastlines put it on land.
+7. From every land cell, water reaches the sea or its stand-in, and its level never rises on the way.
+8. The mouths' catchments add up to all the land, apart from a stand-in.
+9. All of a lake's water leaves by its outlet, and never comes back.
+10. A cell that I diverted drains where I said, and every other cell drains where it did. Diverting never changes a level, a lake or the drainage that I started from, and rules 7 to 9 hold for the new drainage too.
+11. Looking up a cell by any number gives an answer or an error that I can catch.
 
 ## Other rules
 - Every planet is the size of the Earth. The resolution can be up to 20,724, so that cells can be numbered in 32 bits, though memory runs out long before that.
 - Each plate keeps its axis and its speed, of 1.5 to 5 cm a year. It may be cut in pieces or sink altogether, and it keeps its number even with no cells. A tiny plate may fall between the cells for a while, and then show again.
 - Where like meets like, the plate with the lower number keeps the cell. Of two ocean floors, the other sinks in a trench. Two continents make no trench, and both crumple.
-- Where like meets like, the loser only sinks where it's under the winner, on a cell's center, at the end of a step. What gets past comes up again, unless it loses to the crust behind too. Plates close by up to 200 km in a step, so much or nearly all of the loser gets past a strip that's narrower than their step, or than a cell. Of a continent that goes head on under a strip of another at 9 cm a year, at resolution 256, about 80% comes up behind a strip of 60 km, a third behind 120 km and 1% behind 240 km. A strip that's two cells wider than the step still lets up to about 4% past. Two floors do much the same. Stopping any of that would break rule 10.
+- Where like meets like, the loser only sinks where it's under the winner, on a cell's center, at the end of a step. What gets past comes up again, unless it loses to the crust behind too. Plates close by up to 200 km in a step, so much or nearly all of the loser gets past a strip that's narrower than their step, or than a cell. Of a continent that goes head on under a strip of another at 9 cm a year, at resolution 256, about 80% comes up behind a strip of 60 km, a third behind 120 km and 1% behind 240 km. A strip that's two cells wider than the step still lets up to about 4% past. Two floors do much the same.
 - A boundary is sliding if the plates pass within 20 degrees of parallel to it. Its direction is averaged over about 180 km or three edges each way, whichever is more, and nearer edges count for more. That's five edges at resolution 96, and 13 at 256. Edges zigzag and only whole ones count, so the 180 km varies from 140 to 200 with the resolution and the direction. A bend that's a few edges long can collide where the rest slides. The average stops at the ends of a border between two plates, and takes fewer edges on a very short one, so it's only rough where three plates meet. Only collisions make ranges and trenches. New floor forms wherever plates move apart, which a sliding boundary may do a little, as it does behind each jog in its line.
 - A gap that isn't a rift shows a copy of the crust beside it, for one step at a time. That's floor if there's any, unless the boundary was opening a step ago. So a few cells can show continent that no plate carries.
 - Continent starts at 1.4 times the share of land. Collisions use it up and nothing makes more, so with much land or many more than 40 steps, some of the land is dry ocean floor. That's flattened into lowlands, which never changes which cells are land.
@@ -40,7 +32,7 @@ None.
 - A land cell's level is the least height that water must rise to, to get from there to the sea through neighbors. A sea cell's level is its height, and an inland sea is sea, however small. With no sea, the lowest cell stands in for it, with a level below all the others. Of cells that tie for lowest, that's the one with the lowest number. It still counts as land on the planet, but it's in no basin or river.
 - A lake is a connected group of cells whose level is above their height. They remain land, with their heights, and the coastlines don't go around them. Lakes are listed by their lowest cell numbers.
 - A cell with a neighbor of lower level is a spill, and drains to the neighbor of lowest level. Any other cell outside a lake drains to the neighbor of its own level that's fewest steps from a spill, counting through cells of that level, in lakes or not. A lake's outlet is the cell beside it, of its level, that's fewest such steps from a spill, so two lakes may share one. A lake's cell drains to the neighbor that's fewest steps from the outlet, going only through the lake. Every tie goes to the lower cell number. A diversion overrides where its cell drains, but never which cell is an outlet.
-- Rules 11 to 13 hold for a diverted drainage too. So a diversion is refused if it goes to a higher level, takes water out of a lake other than by its outlet, or makes water run in a circle. Only levels count, so it may go to higher ground under a lake. Circles are judged once the whole list is in place, and an outlet's water that returns to its lake is one.
+- A diversion is refused if it goes to a higher level, takes water out of a lake other than by its outlet, or makes water run in a circle. Only levels count, so it may go to higher ground under a lake. Circles are judged once the whole list is in place, and an outlet's water that returns to its lake is one.
 - If a list has several faults, the error names the first diversion that's wrong by itself or repeats an earlier one's cell, with the first reason that applies in README.md's table. Only then are circles looked for. For a circle, it names the lowest-numbered cell on it whose course the list changes.
 - For a catchment's area, every cell counts as an equal share of the globe. Each land cell whose catchment has at least the area asked for is in exactly one river, even in a lake.
 - Where rivers meet, the one that arrives with the greatest catchment goes on, and of those that tie, the one that arrives from the lower cell number. Rivers are listed by falling catchment, and then by the rising number of their last cells. A river's length is measured over the ground, along great circles, and includes its way through lakes.
