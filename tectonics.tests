@@ -1,12 +1,10 @@
 import crc
-import ./water/drainage { divert }
-
-const earthlike = Settings { resolution: 12, plate_count: 10, land_share: 0.3 }
-
-fn start(settings: Settings, seed: Int) -> Simulation {
-  var rng = random.new(seed)
-  Simulation.new(settings, edit rng)
+import ./tests/geometry {
+  has_line_within, is_at, km_over_ground, point_of, sides_of, spacing_km, turned_back,
 }
+import ./tests/planets { earthlike, feature_at, make, start, usual }
+import ./tests/refusals { refusal_of }
+import ./water/drainage { divert }
 
 test "settings out of range are refused" {
   expect start(Settings { ..earthlike, resolution: each(0, -1, 20_725) }, 1) fails :resolution(_)
@@ -29,12 +27,11 @@ test "a refusal says what was wrong" {
     ),
     (Settings { ..earthlike, land_share: 1.5 }, "the share of land has to be from 0 to 1, not 1.5"),
   ] {
-    said: Text = "{settings.land_count()}" catch e { "{e}" }
-    expect said == message
+    expect refusal_of(() => settings.land_count()) == message
   }
 
-  refusal: Text = "{make(earthlike, 1, 0).cell_at(91.0, 7.0)}" catch e { "{e}" }
-  expect refusal == "latitude 91, longitude 7 isn't on the globe"
+  world = make(earthlike, 1, 0)
+  expect refusal_of(() => world.cell_at(91.0, 7.0)) == "latitude 91, longitude 7 isn't on the globe"
 }
 
 test "continent starts at 1.4 times the share of land, and is older on the whole" (seed: Int) {
@@ -74,11 +71,6 @@ test "a finer grid has much the same plates" {
   }
 
   expect agreed * 100 > coarse.cell_count() * 80
-}
-
-fn make(settings: Settings, seed: Int, steps: Size = 40) -> Planet {
-  var rng = random.new(seed)
-  generate(settings, edit rng, steps)
 }
 
 fn expect_same(world: Planet, other: Planet) {
@@ -365,8 +357,6 @@ test "a trench lies along its boundary" {
   }
 }
 
-fn point_of(spot: Place) -> place.Vector { place.point_at(spot.latitude, spot.longitude) }
-
 test "a boundary has its first plate on the left, and a coast has the land there" (small: Small) {
   expect_lines_face_the_right_way(small.planet())
 }
@@ -390,15 +380,6 @@ fn expect_lines_face_the_right_way(world: Planet) {
   }
 }
 
-// Returns the places that are this many radians to the left and right of each step along a line.
-fn sides_of(line: [Place], radians: F64) -> List<(Place, Place)> {
-  List.filled_by(line.size - 1, at => {
-    (start, end) = (point_of(line[at]), point_of(line[at + 1]))
-    (middle, left) = (place.on_globe(start + end), place.on_globe(start.cross(end)))
-    (place.place_of(middle + left * radians), place.place_of(middle - left * radians))
-  })
-}
-
 test "a cell's neighbors go counterclockwise around it" {
   world = make(earthlike, 1)
   for number, cell in world.cells {
@@ -407,19 +388,6 @@ test "a cell's neighbors go counterclockwise around it" {
       expect neighbor.cross(ring[(at + 1) % ring.size]).dot(point_of(cell.center)) > 0.0
     }
   }
-}
-
-const usual = Settings { resolution: 96, plate_count: 12, land_share: 0.3 }
-
-fn km_over_ground(start: Place, end: Place) -> F64 {
-  (from, to) = (point_of(start), point_of(end))
-  from.cross(to).length().atan2(from.dot(to)) * 6371.0
-}
-
-fn feature_at(world: Planet, latitude: F64, longitude: F64) -> Feature {
-  world.features[
-    world.sample(latitude, longitude).feature else panic("expected a range or a trench")
-  ]
 }
 
 test "a range is dead and its origin is beside it, though its plates now collide far away" {
@@ -567,29 +535,10 @@ fn expect_rising_beside_collisions(world: Planet) {
   }
 }
 
-fn spacing_km(world: Planet) -> F64 { 3.81 * 6371.0 / F64(world.cells.size).sqrt() }
-
-fn has_line_within(boundary: Boundary, km: F64, spot: Place) -> Bool {
-  boundary.lines.any(line => line.any(corner => km_over_ground(corner, spot) <= km))
-}
-
-// This uses only what a user knows of a plate, and none of the code that turns one.
-fn turned_back(spot: Place, plate: Plate, time: Int) -> Place {
-  (point, pole) = (point_of(spot), point_of(plate.pole()))
-  angle = -plate.speed() * F64(time) / 6371.0
-  on_axis = pole * pole.dot(point)
-  place.place_of(on_axis + (point - on_axis) * angle.cos() + pole.cross(point) * angle.sin())
-}
-
 test "all of any planet's water drains" (small: Small) { expect_all_water_drains(small.planet()) }
 
 fn expect_all_water_drains(world: Planet) {
   drainage.expect_rules(world.drainage(), world.cells.map(cell => cell.height))
-}
-
-// The cases give places to the nearest hundredth of a degree.
-fn is_at(spot: Place, latitude: F64, longitude: F64) -> Bool {
-  (spot.latitude - latitude).abs() <= 0.005 and (spot.longitude - longitude).abs() <= 0.005
 }
 
 fn lake_at(water: Drainage, latitude: F64, longitude: F64) -> Lake {
@@ -827,9 +776,4 @@ test "a number that isn't a cell's is refused, and the program goes on" {
   expect water.flow_of(92_161)?.drains_to == 87_603 and found.river_of(92_161) is none
   expect world.origin_of(92_161) is none and simulation.plate_of(92_161) == 6
   expect world.neighbors(92_161) == [73_922, 73_828, 92_067, 92_160, 87_603, 87_602]
-}
-
-fn refusal_of<T, E: Shown>(look_up: fn() -> T fails E) -> Text? {
-  _ = look_up() catch e { return "{e}" }
-  none
 }

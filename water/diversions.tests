@@ -1,4 +1,5 @@
 import random
+import ../tests/refusals { refusal_of }
 import ./terrains { Drawn, Terrain, north_pole }
 
 fn course_of(water: Drainage, cell: Int) -> Int {
@@ -17,8 +18,8 @@ test "a number that isn't a cell's is refused, even if its low bits are a neighb
 
 test "a cell isn't its own neighbor, and a refusal says what was wrong" {
   water = drainage_of(terrains.rings([50, -100]))
-  refusal: Text = "{divert(water, [(0, 0)]).mouths}" catch e { "{e}" }
-  expect refusal == "cell 0 can't be diverted to 0: they aren't neighbors"
+  expect refusal_of(() => divert(water, [(0, 0)]))
+    == "cell 0 can't be diverted to 0: they aren't neighbors"
 }
 
 test "water can be sent to a stand-in, but not from it" {

@@ -1,4 +1,5 @@
 import ../sphere/place { point_at }
+import ../tests/refusals { refusal_of }
 import ./drainage { Drainage }
 import ./terrains { Drawn, Terrain }
 
@@ -91,6 +92,6 @@ test "an area that's negative or isn't finite is refused" {
   expect water.rivers(each(0.0, -0.0)).all.size == 1
   expect water.rivers(F64.max_value()).all.is_empty()
 
-  refusal: Text = "{water.rivers(-1.0).all.size}" catch e { "{e}" }
-  expect refusal == "a river's least area has to be finite and at least 0, not -1"
+  expect refusal_of(() => water.rivers(-1.0))
+    == "a river's least area has to be finite and at least 0, not -1"
 }
