@@ -2,7 +2,7 @@ import crc
 import ./tests/geometry {
   has_line_within, is_at, km_over_ground, point_of, sides_of, spacing_km, turned_back,
 }
-import ./tests/planets { earthlike, feature_at, make, start, usual }
+import ./tests/planets { Coarse, DrawnSettings, earthlike, feature_at, make, start, usual }
 import ./tests/refusals { refusal_of }
 import ./water/drainage { divert }
 
@@ -177,23 +177,12 @@ test "there's no seam at the poles or the date line" {
   expect world.sample(91.0, 0.0) fails InvalidPlace { .. }
 }
 
-type Coarse = Int where 1 <= it <= 4
-type FewSteps = Int where 0 <= it <= 40
-
-// Small settings of every kind, from one plate to one for each cell, and from no land to no sea.
-data Small { resolution: Coarse, plates: u8, land: u8, seed: Int, steps: FewSteps }
-
-fn Small.planet(self) -> Planet {
-  plate_count = 1 + Int(@plates) % grid.cell_count(@resolution)
-  settings = Settings { resolution: @resolution, plate_count, land_share: F64(@land) / 255.0 }
-  make(settings, @seed, @steps)
-}
-
 test "any place has a cell of its kind, the nearest if that is, and a height from those around" (
-  small: Small,
+  resolution: Coarse,
+  drawn: DrawnSettings,
   places: List<(F64, F64)>,
 ) {
-  world = small.planet()
+  world = drawn.planet(resolution)
   for (latitude, longitude) in places {
     if not longitude.is_finite() or not latitude.is_finite() {
       expect world.sample(latitude, longitude) fails InvalidPlace { .. }
@@ -224,19 +213,10 @@ type Fine = Int where 5 <= it <= 32
 
 test "the rules hold where margins are several cells wide" (
   resolution: Fine,
-  plates: u8,
-  land: u8,
-  seed: Int,
-  steps: FewSteps,
+  drawn: DrawnSettings,
 ) {
   set_time_limit(120s)
-  settings = Settings {
-    resolution,
-    plate_count: 1 + Int(plates) % 252,
-    land_share: F64(land) / 255.0,
-  }
-
-  expect_every_rule(make(settings, seed, steps), land)
+  expect_every_rule(drawn.planet(resolution), drawn.land_in_255)
 }
 
 test "the rules hold on a grid that's fine enough to draw" {
@@ -255,8 +235,11 @@ fn expect_every_rule(world: Planet, land_in_255: u8) {
   expect_all_water_drains(world)
 }
 
-test "any planet has the land that was asked for, and likely heights and ages" (small: Small) {
-  expect_likely_cells(small.planet(), small.land)
+test "any planet has the land that was asked for, and likely heights and ages" (
+  resolution: Coarse,
+  drawn: DrawnSettings,
+) {
+  expect_likely_cells(drawn.planet(resolution), drawn.land_in_255)
 }
 
 fn expect_likely_cells(world: Planet, land_in_255: u8) {
@@ -265,8 +248,11 @@ fn expect_likely_cells(world: Planet, land_in_255: u8) {
   expect world.cells.all(cell => 0 < cell.height.abs() < 25_000 and 0 <= cell.age < 4000)
 }
 
-test "each range and trench names a collision of its own plate" (small: Small) {
-  expect_collisions_named(small.planet())
+test "each range and trench names a collision of its own plate" (
+  resolution: Coarse,
+  drawn: DrawnSettings,
+) {
+  expect_collisions_named(drawn.planet(resolution))
 }
 
 fn expect_collisions_named(world: Planet) {
@@ -284,8 +270,11 @@ fn expect_collisions_named(world: Planet) {
   expect world.cells.count(cell => cell.feature is not none) == in_features
 }
 
-test "the active boundaries are between just the plates that touch" (small: Small) {
-  expect_boundaries_where_plates_touch(small.planet())
+test "the active boundaries are between just the plates that touch" (
+  resolution: Coarse,
+  drawn: DrawnSettings,
+) {
+  expect_boundaries_where_plates_touch(drawn.planet(resolution))
 }
 
 fn expect_boundaries_where_plates_touch(world: Planet) {
@@ -319,8 +308,11 @@ test "every high mountain has a cause, and some outlast theirs" {
   expect outlasting > 0
 }
 
-test "coastlines are at sea level, and cross every step from land to sea" (small: Small) {
-  expect_coasts_at_sea_level(small.planet())
+test "coastlines are at sea level, and cross every step from land to sea" (
+  resolution: Coarse,
+  drawn: DrawnSettings,
+) {
+  expect_coasts_at_sea_level(drawn.planet(resolution))
 }
 
 fn expect_coasts_at_sea_level(world: Planet) {
@@ -357,8 +349,11 @@ test "a trench lies along its boundary" {
   }
 }
 
-test "a boundary has its first plate on the left, and a coast has the land there" (small: Small) {
-  expect_lines_face_the_right_way(small.planet())
+test "a boundary has its first plate on the left, and a coast has the land there" (
+  resolution: Coarse,
+  drawn: DrawnSettings,
+) {
+  expect_lines_face_the_right_way(drawn.planet(resolution))
 }
 
 fn expect_lines_face_the_right_way(world: Planet) {
@@ -470,15 +465,10 @@ type Watchable = Int where 1 <= it <= 24
 
 test "each origin is near its cell, and is where and when its boundary was colliding" (
   resolution: Watchable,
-  plates: u8,
-  land: u8,
-  seed: Int,
-  steps: FewSteps,
+  drawn: DrawnSettings,
 ) {
   set_time_limit(120s)
-  plate_count = 1 + Int(plates) % grid.cell_count(resolution)
-  settings = Settings { resolution, plate_count, land_share: F64(land) / 255.0 }
-  expect_origins_on_past_maps(watch(settings, seed, steps))
+  expect_origins_on_past_maps(watch(drawn.at(resolution), drawn.seed, drawn.steps))
 }
 
 test "the origins of 57 ranges turn back onto the collisions that raised them" {
@@ -535,7 +525,9 @@ fn expect_rising_beside_collisions(world: Planet) {
   }
 }
 
-test "all of any planet's water drains" (small: Small) { expect_all_water_drains(small.planet()) }
+test "all of any planet's water drains" (resolution: Coarse, drawn: DrawnSettings) {
+  expect_all_water_drains(drawn.planet(resolution))
+}
 
 fn expect_all_water_drains(world: Planet) {
   drainage.expect_rules(world.drainage(), world.cells.map(cell => cell.height))
