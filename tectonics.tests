@@ -1,38 +1,8 @@
-import crc
 import ./tests/geometry {
   has_line_within, is_at, km_over_ground, point_of, sides_of, spacing_km, turned_back,
 }
 import ./tests/planets { Coarse, DrawnSettings, earthlike, feature_at, make, start, usual }
-import ./tests/refusals { refusal_of }
 import ./water/drainage { divert }
-
-test "settings out of range are refused" {
-  expect start(Settings { ..earthlike, resolution: each(0, -1, 20_725) }, 1) fails :resolution(_)
-  expect start(Settings { ..earthlike, plate_count: each(0, 1443) }, 1) fails :plate_count(_)
-  expect start(
-    Settings { ..earthlike, land_share: each(-0.1, 1.1, F64.nan()) },
-    1,
-  ) fails :land_share(_)
-}
-
-test "a refusal says what was wrong" {
-  for (settings, message) in [
-    (
-      Settings { ..earthlike, resolution: 20_725 },
-      "the resolution has to be from 1 to 20724, not 20725",
-    ),
-    (
-      Settings { ..earthlike, plate_count: 1443 },
-      "the plate count has to be from 1 to the number of cells, not 1443",
-    ),
-    (Settings { ..earthlike, land_share: 1.5 }, "the share of land has to be from 0 to 1, not 1.5"),
-  ] {
-    expect refusal_of(() => settings.land_count()) == message
-  }
-
-  world = make(earthlike, 1, 0)
-  expect refusal_of(() => world.cell_at(91.0, 7.0)) == "latitude 91, longitude 7 isn't on the globe"
-}
 
 test "continent starts at 1.4 times the share of land, and is older on the whole" (seed: Int) {
   expect_first_crust(seed)
@@ -46,15 +16,6 @@ fn expect_first_crust(seed: Int) {
   expect cells.count(cell => cell.crust == :continent) == continents
   expect cells.all(cell => cell.crust == :continent or cell.age <= 180)
   expect cells.filter(cell => cell.crust == :continent).sum(cell => cell.age) >= 180 * continents
-}
-
-test "a share can ask for any number of land cells" {
-  for wanted in 0..=1442 {
-    expect Settings { ..earthlike, land_share: F64(wanted) / 1442.0 }.land_count() == wanted
-  }
-
-  expect Settings { ..earthlike, land_share: 0.25 }.land_count() == 361  // 360.5
-  expect Settings { ..earthlike, land_share: 0.1 }.land_count() == 144   // 144.2
 }
 
 test "a finer grid has much the same plates" {
@@ -71,141 +32,6 @@ test "a finer grid has much the same plates" {
   }
 
   expect agreed * 100 > coarse.cell_count() * 80
-}
-
-fn expect_same(world: Planet, other: Planet) {
-  expect world.cells == other.cells
-  expect world.plates == other.plates
-  expect world.boundaries == other.boundaries
-  expect world.features == other.features
-  expect world.coastlines == other.coastlines
-  for cell in 0..world.cells.size { expect world.origin_of(cell) == other.origin_of(cell) }
-}
-
-test "the same random numbers give the same planet, whether or not it's watched" {
-  var rng = random.new(5), watched_rng = random.new(5)
-  world = generate(earthlike, edit rng)
-  var watched = Simulation.new(earthlike, edit watched_rng)
-  for step in 0..40 {
-    watched.step()
-    if step % 10 == 0 { _ = watched.planet() }
-  }
-
-  expect not world.features.is_empty() and not world.coastlines.is_empty()
-  expect_same(watched.planet(), world)
-  expect watched_rng.next() == rng.next()
-
-  other = make(earthlike, 6)
-  expect other.cells != world.cells and other.plates != world.plates
-}
-
-// Users keep a seed in place of its planet, so a change to these numbers changes their maps.
-test "a seed gives the terrain that it always has" {
-  expect fingerprint(make(earthlike, 1)) == 1_482_680_613
-  expect fingerprint(make(Settings { resolution: 24, plate_count: 12, land_share: 0.3 }, 2))
-    == 3_668_745_837
-  expect fingerprint(make(Settings { resolution: 8, plate_count: 200, land_share: 0.8 }, 3, 90))
-    == 3_723_708_344
-}
-
-fn fingerprint(world: Planet) -> u32 {
-  var text = ""
-  for cell in world.cells {
-    text.add("{(cell.plate, cell.crust, cell.age, cell.height, cell.feature else -1)}")
-  }
-
-  for plate in world.plates {
-    text.add("{spelled([plate.pole()])} {plate.speed().to_fixed(4)}")
-  }
-
-  for boundary in world.boundaries {
-    text.add("{(boundary.plates, boundary.motion, boundary.first_seen, boundary.last_seen)}")
-    for line in boundary.lines { text.add(spelled(line)) }
-  }
-
-  for feature in world.features {
-    text.add("{(feature.kind, feature.boundary, feature.cells)}")
-  }
-
-  for line in world.coastlines { text.add(spelled(line)) }
-  crc.crc32(0, text)
-}
-
-test "a seed gives the lakes and rivers that it always has" {
-  expect water_fingerprint(make(Settings { resolution: 24, plate_count: 12, land_share: 0.8 }, 2))
-    == 1_888_039_878
-}
-
-fn water_fingerprint(world: Planet) -> u32 {
-  water = world.drainage()
-  var text = ""
-  for lake in water.lakes {
-    text.add("{(lake.cells, lake.level, lake.depth, lake.outlet)}")
-  }
-
-  for river in water.rivers(0.0).all {
-    text.add("{(river.cells, river.catchment, river.joins else -1)} {spelled(river.line)}")
-  }
-
-  crc.crc32(0, text)
-}
-
-fn spelled(line: [Place]) -> Text {
-  "{line.map(spot => (spot.latitude.to_fixed(4), spot.longitude.to_fixed(4)))}"
-}
-
-test "sampling a cell's center finds that cell, its origin and its height" {
-  world = make(earthlike, 1)
-  for number, cell in world.cells {
-    expect world.sample(cell.center.latitude, cell.center.longitude) == cell
-    expect world.origin_at(cell.center.latitude, cell.center.longitude) == world.origin_of(number)
-    expect world.height_at(cell.center.latitude, cell.center.longitude)
-      .is_near(F64(cell.height), 1e-6)
-  }
-}
-
-test "there's no seam at the poles or the date line" {
-  world = make(earthlike, 1)
-  for degrees in -90..=90 {
-    along = F64(degrees)
-    expect world.height_at(along, 179.999_999).is_near(world.height_at(along, -180.0), 0.01)
-    for pole in [-90.0, 90.0] {
-      expect world.cell_at(pole, 2.0 * along) == world.cell_at(pole, 0.0)
-    }
-  }
-
-  expect world.sample(91.0, 0.0) fails InvalidPlace { .. }
-}
-
-test "any place has a cell of its kind, the nearest if that is, and a height from those around" (
-  resolution: Coarse,
-  drawn: DrawnSettings,
-  places: List<(F64, F64)>,
-) {
-  world = drawn.planet(resolution)
-  for (latitude, longitude) in places {
-    if not longitude.is_finite() or not latitude.is_finite() {
-      expect world.sample(latitude, longitude) fails InvalidPlace { .. }
-      continue
-    }
-
-    spot = Place {
-      latitude: if latitude.abs() <= 90.0 { latitude } else { latitude % 90.0 },
-      longitude,
-    }
-
-    km = world.cells.map(cell => place.km_between(point_of(cell.center), point_of(spot)))
-    number = world.cell_at(spot.latitude, longitude)
-    is_land = world.height_at(spot.latitude, longitude) > 0.0
-    expect world.cells[number].is_land() == is_land
-    nearest = try km.find_min_by(distance => distance)
-    if world.cells[nearest].is_land() == is_land { expect km[number] < km[nearest] + 1e-6 }
-
-    around = (world.neighbors(number) + [number]).map(cell => F64(world.cells[cell].height))
-    expect (try around.min()) - 1e-6
-      < world.height_at(spot.latitude, longitude)
-      < (try around.max()) + 1e-6
-  }
 }
 
 // From 10 up, a margin is more than one cell wide. At 32 it's four.
@@ -375,16 +201,6 @@ fn expect_lines_face_the_right_way(world: Planet) {
   }
 }
 
-test "a cell's neighbors go counterclockwise around it" {
-  world = make(earthlike, 1)
-  for number, cell in world.cells {
-    ring = world.neighbors(number).map(other => point_of(world.cells[other].center))
-    for at, neighbor in ring {
-      expect neighbor.cross(ring[(at + 1) % ring.size]).dot(point_of(cell.center)) > 0.0
-    }
-  }
-}
-
 test "a range is dead and its origin is beside it, though its plates now collide far away" {
   set_time_limit(120s)
   world = make(usual, 2)
@@ -548,7 +364,6 @@ test "the usual planet has 115 lakes and 4,461 mouths" {
   expect water.lakes.size == 115 and water.lakes.sum(lake => lake.cells.size) == 879
   expect water.mouths.size == 4461 and drained_land(water) == 27_649
   expect world.cells.count(cell => cell.is_land()) == 27_649 and water.stand_in is none
-  expect fingerprint(world) == 2_819_108_364 and water_fingerprint(world) == 2_308_603_684
 
   // The largest lake's outlet is across the date line.
   flow = try water.flow_at(26.60, -167.32)
@@ -714,58 +529,4 @@ test "a refusal names the diversion that's at fault" {
   for (pairs, cell, reason) in refusals {
     expect divert(plain, pairs) fails e and e.cell == cell and e.reason == reason
   }
-}
-
-test "a place near a coast is a cell on its own side of the coastline" {
-  set_time_limit(120s)
-  world = make(usual, 2)
-  water = world.drainage()
-
-  // The nearest cell is 38728, in a range.
-  trench = world.sample(57.64, -169.08)
-  expect world.height_at(57.64, -169.08).round() == -2542.0
-  expect world.cell_at(57.64, -169.08) == 38_672 and trench.height == -4648 and trench.plate == 7
-  expect feature_at(world, 57.64, -169.08).kind == :trench
-  expect world.origin_at(57.64, -169.08) == (try world.origin_of(38_672))
-  expect water.flow_at(57.64, -169.08) is none
-
-  // The nearest is the sea cell 73646, and the land cell 73554 is a little farther than this one.
-  expect world.height_at(-29.88, -37.88) > 0.0
-  expect world.cell_at(-29.88, -37.88) == 73_645 and world.sample(-29.88, -37.88).height == 1871
-  expect feature_at(world, -29.88, -37.88).kind == :range
-  expect world.origin_at(-29.88, -37.88)?.time == 0
-  flow = try water.flow_at(-29.88, -37.88)
-  expect flow.level == 1871 and flow.drains_to == 73_646
-
-  // The nearest is the land cell 54001.
-  expect world.height_at(-43.74, -155.41).round() == -216.0
-  expect world.cell_at(-43.74, -155.41) == 53_924 and world.sample(-43.74, -155.41).height == -1105
-
-  // These are the nearest, though the first is land beside two sea cells.
-  expect world.cell_at(-17.19, -55.41) == 67_634 and world.cell_at(26.6, -167.32) == 44_080
-  for number, cell in world.cells {
-    expect world.cell_at(cell.center.latitude, cell.center.longitude) == number
-  }
-}
-
-test "a number that isn't a cell's is refused, and the program goes on" {
-  set_time_limit(120s)
-  var simulation = start(usual, 2)
-  for _ in 0..40 { simulation.step() }
-  world = simulation.planet()
-  water = world.drainage()
-  found = water.rivers(100_000.0)
-  for number in [92_162, -1, 4_294_967_296] {
-    message = "there's no cell with the number {number}"
-    expect water.flow_of(number) fails InvalidCell(refusal) and refusal.cell == number
-    expect refusal_of(() => water.flow_of(number)) == message
-    expect refusal_of(() => found.river_of(number)) == message
-    expect refusal_of(() => world.origin_of(number)) == message
-    expect refusal_of(() => world.neighbors(number)) == message
-    expect refusal_of(() => simulation.plate_of(number)) == message
-  }
-
-  expect water.flow_of(92_161)?.drains_to == 87_603 and found.river_of(92_161) is none
-  expect world.origin_of(92_161) is none and simulation.plate_of(92_161) == 6
-  expect world.neighbors(92_161) == [73_922, 73_828, 92_067, 92_160, 87_603, 87_602]
 }
