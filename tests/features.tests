@@ -51,35 +51,25 @@ test "the highest range is still rising" {
   expect range.is_rising
 }
 
-test "a range is dead and its origin is beside it, though its plates now collide far away" {
+test "a range is dead and its origin is beside it, though its plates have since collided far away" {
   set_time_limit(120s)
-  world = make(usual, 2)
-  range = feature_at(world, -12.39, -33.61)
-  cause = world.boundaries[range.boundary]
-  expect world.sample(-12.39, -33.61).height == 3439
-  expect range.kind == :range and range.cells.size == 22
-  expect cause.plates == (2, 4) and cause.is_active()
-  expect not range.is_rising
-  for cell in range.cells {
-    origin = try world.origin_of(cell)
-    expect km_over_ground(origin.place, world.cells[cell].center) <= 1240.0
-    expect origin.time > 0
-  }
-}
 
-test "a range is dead and its origin is beside it, though its plates last collided far away" {
-  set_time_limit(120s)
-  world = make(usual, 4)
-  range = feature_at(world, -6.64, 40.68)
+  // The first one's plates are still colliding, and the second's stopped 12 million years ago.
+  (seed, (latitude, longitude), height, cell_count, plates, last_seen) =
+    each((2, (-12.39, -33.61), 3439, 22, (2, 4), 0), (4, (-6.64, 40.68), 5380, 112, (2, 3), 12))
+
+  world = make(usual, seed)
+  range = feature_at(world, latitude, longitude)
   cause = world.boundaries[range.boundary]
-  expect world.sample(-6.64, 40.68).height == 5380
-  expect range.kind == :range and range.cells.size == 112
-  expect cause.plates == (2, 3) and cause.last_seen == 12
+  expect world.sample(latitude, longitude).height == height
+  expect range.kind == :range and range.cells.size == cell_count
+  expect cause.plates == plates and cause.last_seen == last_seen
+  expect cause.is_active() == (last_seen == 0)
   expect not range.is_rising
   for cell in range.cells {
     origin = try world.origin_of(cell)
     expect km_over_ground(origin.place, world.cells[cell].center) <= 1240.0
-    expect 12 <= origin.time <= 78
+    expect origin.time > 0 and last_seen <= origin.time <= 78
   }
 }
 
