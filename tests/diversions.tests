@@ -4,6 +4,7 @@ import tectonics { Diversion, DiversionFault, River }
 import ../water/drainage { divert }
 import ./geometry { is_at }
 import ./planets { make, usual }
+import ./refusals { refusal_of }
 
 test "a river can be sent to another mouth, another bay or another way through a lake" {
   set_time_limit(120s)
@@ -78,6 +79,21 @@ test "a refusal names the diversion that's at fault" {
   for (pairs, cell, reason) in refusals {
     expect divert(plain, pairs) fails e and e.cell == cell and e.reason == reason
   }
+}
+
+test "a refusal says that water can't rise by a meter, leave a lake or go back into it" {
+  set_time_limit(120s)
+  plain = make(usual, 2).drainage()
+
+  expect (try plain.flow_of(43_072)).level == (try plain.flow_of(43_071)).level + 1
+  expect refusal_of(() => divert(plain, [(43_071, 43_072)]))
+    == "cell 43071 can't be diverted to 43072: the water's level would rise"
+
+  expect plain.lakes[try plain.flow_of(2361)?.lake].outlet == 2292
+  expect refusal_of(() => divert(plain, [(2361, 2360)]))
+    == "cell 2361 can't be diverted to 2360: water can only leave a lake by its outlet"
+  expect refusal_of(() => divert(plain, [(2292, 2361)]))
+    == "cell 2292 can't be diverted to 2361: the water would run in a circle"
 }
 
 fn last_cell(river: River) -> Int { river.cells[river.cells.size - 1] }

@@ -1,14 +1,31 @@
 // The land, its heights and its coastlines.
 
 import tectonics { Planet, Settings }
-import ./geometry { sides_of }
-import ./planets { Coarse, DrawnSettings, earthlike, make }
+import ./geometry { is_at, sides_of }
+import ./planets { Coarse, DrawnSettings, earthlike, make, usual }
 
 test "any planet has the land that was asked for, and likely heights and ages" (
   resolution: Coarse,
   drawn: DrawnSettings,
 ) {
   expect_likely_cells(drawn.planet(resolution), drawn.land_in_255)
+}
+
+test "the coarsest planet has twelve heights and two coastlines" {
+  world = make(Settings { ..usual, resolution: 1 }, 2)
+  expect world.cells.map(cell => cell.height)
+    == [-4031, -3732, -3707, 1, -4417, -1761, -641, 2031, 450, 1941, -3029, -366]
+  expect world.coastlines.size == 2
+}
+
+test "asking for a little more land can drown some" {
+  set_time_limit(120s)
+  (less, more) = (make(usual, 2).cells, make(Settings { ..usual, land_share: 0.31 }, 2).cells)
+  drowned = List.filled_by(less.size, cell => less[cell].is_land() and not more[cell].is_land())
+  expect more.count(cell => cell.is_land()) == 28_570
+    and drowned.count(is_drowned => is_drowned) == 83
+  expect is_at(less[3440].center, 40.71, 32.25)
+  expect less[3440].height == 2243 and more[3440].height == -2485
 }
 
 test "most land is lowland, even where there's too little continent for it" {

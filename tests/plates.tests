@@ -23,6 +23,20 @@ test "a finer grid has much the same plates" {
   expect agreed * 100 > coarse.cell_count() * 80
 }
 
+test "a plate is still listed when it has no cells left" {
+  set_time_limit(120s)
+  world = make(usual, 27)
+  expect world.plates.size == 12
+  for plate in 0..12 {
+    expect world.cells.any(cell => cell.plate == plate) == (plate != 11)
+  }
+}
+
+test "a lone plate has no boundary, range or trench" {
+  world = make(Settings { ..usual, resolution: 24, plate_count: 1 }, 2)
+  expect world.boundaries.is_empty() and world.features.is_empty()
+}
+
 test "continent starts at 1.4 times the share of land, and is older on the whole" (seed: Int) {
   expect_first_crust(seed)
 }

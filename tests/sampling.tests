@@ -79,6 +79,23 @@ test "a place near a coast is a cell on its own side of the coastline" {
   }
 }
 
+test "the north pole is the first cell, and the south pole is a pentagon" {
+  set_time_limit(120s)
+  world = make(usual, 2)
+  water = world.drainage()
+
+  north = world.sample(90.0, 0.0)
+  expect world.cell_at(90.0, 0.0) == 0
+  expect north.crust == :ocean and north.height == -2460 and north.plate == 5
+  expect water.flow_at(90.0, 0.0) is none
+
+  south = world.sample(-90.0, 0.0)
+  expect world.cell_at(-90.0, 0.0) == 14_065
+  expect south.crust == :continent and south.height == 266 and south.plate == 2
+  expect water.flow_at(-90.0, 0.0)?.drains_to == 69_457
+  expect world.neighbors(14_065) == [51_025, 32_593, 14_066, 14_067, 69_457]
+}
+
 test "there's no seam at the poles or the date line" {
   world = make(earthlike, 1)
   for degrees in -90..=90 {
