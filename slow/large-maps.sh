@@ -2,11 +2,7 @@
 # Measures the demo's memory with large maps. It takes minutes and needs GNU time, so run it by hand,
 # from the project's top.
 set -eu
-
-work=$(mktemp -d)
-trap 'rm -rf "$work"' EXIT
-stet build demo/main.stet -o "$work/demo"
-cd "$work"
+. test/with-demo.sh
 
 # Runs the demo, and sets `peak` to the most bytes of memory that it held.
 measure() {
@@ -24,9 +20,7 @@ for rows in 700 1300 2100; do
 done
 
 measure --seed 2 --rows 4000
-for map in relief ages plates; do
-  [ "$(wc -c < $map.bmp)" -eq 128000054 ]
-done
+expect_maps 128000054
 
 diff - report <<'END'
 27,649 of 92,162 cells are land
