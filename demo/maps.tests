@@ -71,3 +71,30 @@ test "a greater river is drawn bolder, and none is drawn within a lake" {
   expect inked.size < river.cells.size
   expect inked.is_sorted() and inked[inked.size - 1] > 2 * inked[0]
 }
+
+test "old floor is blue and continent gray, and a range darkens its plate's color" {
+  set_time_limit(120s)
+  var rng = random.new(2)
+  planet =
+    tectonics.generate(Settings { resolution: 96, plate_count: 12, land_share: 0.3 }, edit rng)
+  (by_age, by_plate) = (pixels_of(ages(planet, 600)), pixels_of(plates(planet, 600)))
+
+  floor = planet.sample(10.05, -64.05)
+  expect floor.crust == :ocean and floor.age == 152 and floor.plate == 3
+  expect rgb_at(by_age, 10.05, -64.05) == (52, 95, 158)
+  expect rgb_at(by_plate, 10.05, -64.05) == (237, 186, 230)
+
+  peak = planet.sample(9.15, 85.05)
+  expect peak.crust == :continent and peak.plate == 9
+  expect planet.features[try peak.feature].kind == :range
+  expect rgb_at(by_age, 9.15, 85.05) == (153, 153, 153)
+  expect rgb_at(by_plate, 9.15, 85.05) == (147, 142, 130)
+}
+
+// The map has 600 rows, so a pixel is 0.3 degrees across.
+fn rgb_at(pixels: [u32], latitude: F64, longitude: F64) -> (u32, u32, u32) {
+  row = ((latitude + 90.0) / 0.3).to_int_clamped(0, 599)
+  column = ((longitude + 180.0) / 0.3).to_int_clamped(0, 1199)
+  hex = pixels[row * 1200 + column]
+  (hex >> 16, (hex >> 8) & 255, hex & 255)
+}
