@@ -2,7 +2,7 @@ import random
 import ../sphere/place { point_at }
 import ../sphere/regions
 import ./crust { CrustKind }
-import ./worlds { Drawn }
+import ./worlds { DrawnWorld }
 
 fn Drift.piece_at(self, latitude: F64, longitude: F64) -> Piece {
   @surface[@grid.nearest(point_at(latitude, longitude))]
@@ -79,7 +79,7 @@ test "plates that mostly slide make floor on the side where they move apart" {
   expect floor.count(piece => world.grid.centers[piece.cell].y > 0.0) > floor.size * 3 / 4
 }
 
-test "a gap gets new floor just if it's between plates that are moving apart" (drawn: Drawn) {
+test "a gap gets new floor just if it's between plates that are moving apart" (drawn: DrawnWorld) {
   var world = drawn.start()
   for step in 1..=12 {
     covered = Set.of(world.arrivals().map(piece => Int(piece.cell)))
@@ -113,7 +113,9 @@ test "crust that sank never comes up again" {
   }
 }
 
-test "a plate carries on what stayed on top, and what met no cell or continent" (drawn: Drawn) {
+test "a plate carries on what stayed on top, and what met no cell or continent" (
+  drawn: DrawnWorld,
+) {
   var world = drawn.start()
   for _ in 0..12 {
     var expected = copy world.sheets
@@ -194,7 +196,7 @@ test "a narrow continent leaves new floor wherever it has been" {
   }
 }
 
-test "the floor that a step makes agrees with the boundaries that it reports" (drawn: Drawn) {
+test "the floor that a step makes agrees with the boundaries that it reports" (drawn: DrawnWorld) {
   var world = drawn.start()
   for _ in 0..12 {
     world.step()
@@ -216,7 +218,7 @@ test "a continent that stands still doesn't flicker out over the floor that sink
   }
 }
 
-test "a collision only turns floor into continent where a plate brings one" (drawn: Drawn) {
+test "a collision only turns floor into continent where a plate brings one" (drawn: DrawnWorld) {
   var world = drawn.start()
   for _ in 0..12 {
     before = world
@@ -236,7 +238,9 @@ test "a collision only turns floor into continent where a plate brings one" (dra
   }
 }
 
-test "all the crust that a plate carries wears down, unless a collision pushes it" (drawn: Drawn) {
+test "all the crust that a plate carries wears down, unless a collision pushes it" (
+  drawn: DrawnWorld,
+) {
   var world = drawn.start()
   for _ in 0..12 {
     before = copy world.sheets

@@ -1,9 +1,9 @@
 import ./plates
-import ./worlds { Drawn }
+import ./worlds { DrawnWorld }
 
 data Sighting { time: Int, meeting: Meeting, line: List<Place> }
 
-test "the history agrees with a plain list of all that was ever seen" (drawn: Drawn) {
+test "the history agrees with a plain list of all that was ever seen" (drawn: DrawnWorld) {
   var world = drawn.start(), sightings = List<Sighting>()
   for step in 0..=20 {
     if step > 0 { world.step() }

@@ -1,7 +1,7 @@
 import ./boundaries
-import ./worlds { Drawn }
+import ./worlds { DrawnWorld }
 
-test "a margin is on its cell's own plate, within 800 km of that plate's edge" (drawn: Drawn) {
+test "a margin is on its cell's own plate, within 800 km of that plate's edge" (drawn: DrawnWorld) {
   var world = drawn.start()
   for _ in 0..5 { world.step() }
   (grid, owners) = (world.grid, world.surface.map(piece => Int(piece.plate)))

@@ -28,12 +28,12 @@ pub fn turning(pole_latitude: F64, north: CrustKind, south: CrustKind, steps: Si
 }
 
 // A world of several plates, which each have both kinds of crust and meet in every way.
-pub data Drawn { resolution: Resolution, plate_count: PlateCount, seed: Int }
+pub data DrawnWorld { resolution: Resolution, plate_count: PlateCount, seed: Int }
 
 pub type Resolution = Int where 2 <= it <= 14
 pub type PlateCount = Int where 2 <= it <= 20
 
-pub fn Drawn.start(self) -> Drift {
+pub fn DrawnWorld.start(self) -> Drift {
   var rng = random.new(@seed)
   grid = Grid.new(@resolution)
   owners = plates.divide(grid, @plate_count, edit rng)

@@ -1,6 +1,6 @@
 import ../geology/crust { Crust, CrustKind }
 import ../geology/plates
-import ../geology/worlds { Drawn }
+import ../geology/worlds { DrawnWorld }
 import ../sphere/grid { Grid }
 import ../sphere/place { point_at }
 
@@ -80,7 +80,7 @@ test "a plate that's hit from two sides names the right collision on each" {
   expect named.size == 2
 }
 
-test "a cell is in a range or a trench just if it's been moved by 1,000 m" (drawn: Drawn) {
+test "a cell is in a range or a trench just if it's been moved by 1,000 m" (drawn: DrawnWorld) {
   var world = drawn.start()
   for _ in 0..15 { world.step() }
   var kinds = Map<Int, FeatureKind>()
@@ -97,7 +97,7 @@ test "a cell is in a range or a trench just if it's been moved by 1,000 m" (draw
 }
 
 test "a range is rising just if one of its cells is beside its own collision, on a side that's raised" (
-  drawn: Drawn,
+  drawn: DrawnWorld,
 ) {
   var world = drawn.start()
   for _ in 0..30 {

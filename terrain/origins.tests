@@ -1,11 +1,11 @@
 import ../geology/mountains
-import ../geology/worlds { Drawn }
+import ../geology/worlds { DrawnWorld }
 import ../sphere/place { Vector, km_between, on_globe, point_at }
 
 data Push { step: Int, height: F64, from: Vector }
 
 // Plate 0 stands still, so its crust stays on one cell, and no place of its own is carried.
-fn with_still_plate(drawn: Drawn) -> Drift {
+fn with_still_plate(drawn: DrawnWorld) -> Drift {
   world = drawn.start()
   all_plates = [plates.turning_about(point_at(0.0, 0.0), 0.0)] + world.plates[1..]
   owners = world.surface.map(piece => Int(piece.plate))
@@ -15,7 +15,7 @@ fn with_still_plate(drawn: Drawn) -> Drift {
 test "a range's origin is the hardest of all the pushes on its cell, allowing for erosion" {
   var times = Set<Int>()
   for seed in 1..=6 {
-    var world = with_still_plate(Drawn { resolution: 14, plate_count: 12, seed })
+    var world = with_still_plate(DrawnWorld { resolution: 14, plate_count: 12, seed })
     var pushes = List<List<Push>>.filled(world.grid.size(), [])
     for step in 1..=40 {
       world.step()

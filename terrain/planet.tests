@@ -1,5 +1,5 @@
 import random
-import ../geology/worlds { Drawn }
+import ../geology/worlds { DrawnWorld }
 import ../sphere/place { Vector, km_between, random_point }
 
 test "the highest ground is the land, even where it's flattened" {
@@ -25,12 +25,12 @@ test "a cell's age counts from when its crust formed" {
 }
 
 // It has anything from no land to no sea.
-fn drawn_planet(drawn: Drawn, edit rng: random.Rng) -> Planet {
+fn drawn_planet(drawn: DrawnWorld, edit rng: random.Rng) -> Planet {
   world = drawn.start()
   map_of(world, Texture.new(edit rng), rng.below(world.grid.size() + 1))
 }
 
-test "a place samples as land just if the coastlines put it on land" (drawn: Drawn) {
+test "a place samples as land just if the coastlines put it on land" (drawn: DrawnWorld) {
   var rng = random.new(drawn.seed)
   planet = drawn_planet(drawn, edit rng)
   water = planet.drainage()
@@ -71,7 +71,7 @@ fn separates(from: Vector, to: Vector, one: Vector, other: Vector) -> Bool {
   (from.cross(to).dot(one) > 0.0) != (from.cross(to).dot(other) > 0.0)
 }
 
-test "a place's cell is the nearest of its kind, of the three around it" (drawn: Drawn) {
+test "a place's cell is the nearest of its kind, of the three around it" (drawn: DrawnWorld) {
   var rng = random.new(drawn.seed)
   planet = drawn_planet(drawn, edit rng)
   for _ in 0..200 {
@@ -84,7 +84,8 @@ test "a place's cell is the nearest of its kind, of the three around it" (drawn:
 // The grid is its own mirror image across each of these meridians, so they're full of ties.
 test "of cells that are as near as each other, a place has the one with the lower number" {
   var rng = random.new(each(1, 2, 3)), ties = 0
-  planet = drawn_planet(Drawn { resolution: each(2, 7, 12), plate_count: 9, seed: 1 }, edit rng)
+  planet =
+    drawn_planet(DrawnWorld { resolution: each(2, 7, 12), plate_count: 9, seed: 1 }, edit rng)
   for longitude in -180..=180 by 36 {
     for latitude in -90..=90 {
       tied = nearest_of_its_kind(planet, F64(latitude), F64(longitude))

@@ -1,6 +1,6 @@
 import math
 import ../geology/crust { Crust, CrustKind, Uplift }
-import ../geology/worlds { Drawn }
+import ../geology/worlds { DrawnWorld }
 import ../sphere/grid { Grid }
 import ../sphere/place { point_at }
 import ./sea
@@ -88,7 +88,7 @@ test "any crust shows nine tenths of its rise, in peaks and passes, and only whe
 ) {
   var rng = random.new(seed)
   texture = Texture.new(edit rng)
-  world = Drawn { resolution: 14, plate_count, seed }.start()
+  world = DrawnWorld { resolution: 14, plate_count, seed }.start()
   kind = each(CrustKind.all)
 
   // This kind of crust is raised all over the north, whether or not there's a trench on it.

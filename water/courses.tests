@@ -1,6 +1,6 @@
 import ./levels
 import ./model { Model }
-import ./terrains { Drawn, Terrain, north_pole }
+import ./terrains { DrawnTerrain, Terrain, north_pole }
 
 fn courses_on(terrain: Terrain) -> List<Int?> {
   Terrain { grid, heights } = terrain
@@ -22,7 +22,7 @@ test "a peak drains to the neighbor of lowest level, and not into a deeper lake"
   expect courses_on(peak)[north_pole] == ring[1]
 }
 
-test "where each cell drains agrees with a plain model" (drawn: Drawn) {
+test "where each cell drains agrees with a plain model" (drawn: DrawnTerrain) {
   terrain = drawn.terrain()
   Terrain { grid, heights } = terrain
   plain = Model { grid, heights, levels: levels.find_all(grid, heights) }

@@ -1,6 +1,6 @@
 import random
 import ../tests/refusals { refusal_of }
-import ./terrains { Drawn, Terrain, north_pole }
+import ./terrains { DrawnTerrain, Terrain, north_pole }
 
 fn course_of(water: Drainage, cell: Int) -> Int {
   water.flow_of(cell)?.drains_to else panic("expected land")
@@ -74,7 +74,7 @@ test "of several faults, the first is named, and a circle comes last" {
 }
 
 test "a list is refused just if it would break a rule, and is otherwise followed" (
-  drawn: Drawn,
+  drawn: DrawnTerrain,
   seed: Int,
 ) {
   var rng = random.new(seed), water = drainage_of(drawn.terrain())

@@ -1,7 +1,7 @@
 import random
-import ./terrains { Drawn, Terrain }
+import ./terrains { DrawnTerrain, Terrain }
 
-test "the rules hold on ground that's full of ties" (drawn: Drawn) {
+test "the rules hold on ground that's full of ties" (drawn: DrawnTerrain) {
   Terrain { grid, heights } = drawn.terrain()
   expect_rules(work_out(Frozen.of(grid), heights), heights)
 }
@@ -72,7 +72,7 @@ pub fn draw_pairs(water: Drainage, edit rng: random.Rng) -> List<(Int, Int)> {
 }
 
 // The drainage after this many tries at diverting it.
-pub fn diverted_at_random(drawn: Drawn, tries: Int) -> Drainage {
+pub fn diverted_at_random(drawn: DrawnTerrain, tries: Int) -> Drainage {
   var rng = random.new(drawn.seed), water = drainage_of(drawn.terrain())
   for _ in 0..tries {
     water = divert(water, draw_pairs(water, edit rng)) catch _ { continue }

@@ -1,7 +1,7 @@
 import ./levels
 import ./model { Model }
 import ./spills
-import ./terrains { Drawn, Terrain, north_pole }
+import ./terrains { DrawnTerrain, Terrain, north_pole }
 
 fn lakes_on(terrain: Terrain) -> List<Lake> {
   all_levels = levels.find_all(terrain.grid, terrain.heights)
@@ -22,7 +22,7 @@ test "level ground has no lake, and nor has a hollow that's sea" {
   expect lakes_on(terrains.rings([each(50, -10), 50, -100])).is_empty()
 }
 
-test "the lakes and their outlets agree with a plain model" (drawn: Drawn) {
+test "the lakes and their outlets agree with a plain model" (drawn: DrawnTerrain) {
   terrain = drawn.terrain()
   Terrain { grid, heights } = terrain
   plain = Model { grid, heights, levels: levels.find_all(grid, heights) }

@@ -1,4 +1,4 @@
-import ./terrains { Drawn, north_pole }
+import ./terrains { DrawnTerrain, north_pole }
 
 test stand_in {
   [5, 2, 9, 2]  => 1
@@ -16,7 +16,7 @@ test "on a flat planet with no sea, the first cell is below all the others" {
   expect find_all(Grid.new(1), List.filled(12, 1)) == [0] + List.filled(11, 1)
 }
 
-test "a cell's level is the first at which a rising sea gets to it" (drawn: Drawn) {
+test "a cell's level is the first at which a rising sea gets to it" (drawn: DrawnTerrain) {
   terrains.Terrain { grid, heights } = drawn.terrain()
   var expected = heights.map(height => if height < 0 { some(height) } else { none })
   if expected.all(level => level is none) { expected[try heights.find(try heights.min())] = 0 }

@@ -1,11 +1,14 @@
 import ../sphere/place { point_at }
 import ../tests/refusals { refusal_of }
 import ./drainage { Drainage }
-import ./terrains { Drawn, Terrain }
+import ./terrains { DrawnTerrain, Terrain }
 
 type FewCells = Int where 0 <= it <= 6
 
-test "the rivers follow the rules on ground that's full of ties" (drawn: Drawn, least: FewCells) {
+test "the rivers follow the rules on ground that's full of ties" (
+  drawn: DrawnTerrain,
+  least: FewCells,
+) {
   Terrain { grid, heights } = drawn.terrain()
   expect_rivers(grid, drainage.work_out(Frozen.of(grid), heights), least)
 }
@@ -45,7 +48,9 @@ fn greatest_into(grid: Grid, water: Drainage, cell: Int) -> Int? {
     .max_by(other => (water.flow_of(other)?.catchment else 0, -other))
 }
 
-test "a line goes through the centers, and ends at the coast or the next center" (drawn: Drawn) {
+test "a line goes through the centers, and ends at the coast or the next center" (
+  drawn: DrawnTerrain,
+) {
   Terrain { grid, heights } = drawn.terrain()
   expect_lines(grid, heights, drainage.work_out(Frozen.of(grid), heights))
 }
@@ -77,7 +82,10 @@ fn km_along(line: [Place]) -> F64 {
     .sum(chord => 2.0 * (chord / 2.0).asin() * 6371.0)
 }
 
-test "diverted rivers and their lines follow the same rules" (drawn: Drawn, least: FewCells) {
+test "diverted rivers and their lines follow the same rules" (
+  drawn: DrawnTerrain,
+  least: FewCells,
+) {
   Terrain { grid, heights } = drawn.terrain()
   water = drainage.diverted_at_random(drawn, grid.size())
   expect_rivers(grid, water, least)

@@ -1,5 +1,5 @@
 import ./levels
-import ./terrains { Drawn, north_pole }
+import ./terrains { DrawnTerrain, north_pole }
 
 test "steps are counted to the edge of a plateau, and across any lake on it" {
   terrains.Terrain { grid, heights } = terrains.rings([each(50, 10), each(50, 10), 50, 50, -100])
@@ -7,7 +7,7 @@ test "steps are counted to the edge of a plateau, and across any lake on it" {
   expect steps[north_pole] == 3 and grid.neighbors(north_pole).all(cell => steps[cell] == 2)
 }
 
-test "all land has a way to a spill of its own level, and the sea has none" (drawn: Drawn) {
+test "all land has a way to a spill of its own level, and the sea has none" (drawn: DrawnTerrain) {
   terrains.Terrain { grid, heights } = drawn.terrain()
   all_levels = levels.find_all(grid, heights)
   for cell, steps in steps_from(grid, all_levels) {

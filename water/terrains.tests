@@ -7,7 +7,7 @@ pub data Terrain { grid: Grid, heights: List<Int> }
 
 // Rough ground with so few different heights that it's full of ties, flats and lakes. It has
 // anything from no sea to little else.
-pub data Drawn { resolution: Resolution, highest: Highest, sea: Sea, seed: Int }
+pub data DrawnTerrain { resolution: Resolution, highest: Highest, sea: Sea, seed: Int }
 
 pub type Resolution = Int where 1 <= it <= 5
 pub type Highest = Int where 1 <= it <= 9
@@ -19,7 +19,7 @@ pub table Sea | share: F64 {
   ocean       | 0.8
 }
 
-pub fn Drawn.terrain(self) -> Terrain {
+pub fn DrawnTerrain.terrain(self) -> Terrain {
   var rng = random.new(@seed)
   grid = Grid.new(@resolution)
   heights = List.filled_by(grid.size(), _ => {
