@@ -34,26 +34,22 @@ test "parting plates both gain new floor, which is youngest in the middle" {
 
 test "a lone plate keeps all of its crust, however far it turns" {
   var rng = random.new(each(1, 2))
-  grid = Grid.new(6)
-  first_crust = List.filled_by(grid.size(), cell => Crust { kind: :continent, formed: -cell })
-  var world =
-    Drift.new(grid, [plates.random_plate(edit rng)], List.filled(grid.size(), 0), first_crust)
+  plate = plates.random_plate(edit rng)
+  var world = worlds.lone_plate(6, plate, cell => Crust { kind: :continent, formed: -cell })
   before = world.sheets[0]
   for _ in 0..100 { world.step() }
   expect world.sheets[0] == before
-  expect world.surface.count(piece => piece.home != piece.cell) > grid.size() / 2
+  expect world.surface.count(piece => piece.home != piece.cell) > world.grid.size() / 2
 }
 
 test "a continent that only ever meets ocean loses nothing" (seed: Int) {
-  var rng = random.new(seed)
-  grid = Grid.new(4)
-  owners = plates.divide(grid, 6, edit rng)
-  all_plates = List.filled_by(6, _ => plates.random_plate(edit rng))
+  drawn = DrawnWorld { resolution: 4, plate_count: 6, seed }.start()
+  owners = drawn.surface.map(piece => piece.plate)
 
   // The last plate loses to every other where like meets like.
   first_crust =
     owners.map(plate => Crust { kind: if plate == 5 { :continent } else { :ocean }, formed: 0 })
-  var world = Drift.new(grid, all_plates, owners, first_crust)
+  var world = worlds.restarted(drawn, drawn.plates, first_crust)
   for _ in 0..60 {
     world.step()
     for home, plate in owners {
@@ -140,12 +136,10 @@ test "a plate carries on what stayed on top, and what met no cell or continent" 
 fn expect_strip_holds(resolution: Int, cells_wide: F64, both: [Plate], steps: Size) {
   grid = Grid.new(resolution)
   far_shore = -cells_wide * grid.spacing_km() / place.radius_km
-  owners = grid.centers.map(center => Int(center.z < 0.0))
-  first_crust = grid.centers.map(center => {
-    Crust { kind: if far_shore < center.z < 0.0 { :continent } else { :ocean }, formed: -100 }
+  var world = worlds.laid_out(grid, both, center => {
+    (Int(center.z < 0.0), if far_shore < center.z < 0.0 { :continent } else { :ocean })
   })
 
-  var world = Drift.new(grid, both, owners, first_crust)
   for _ in 0..steps {
     world.step()
     turn = plates.rotation(both[1], world.time)
@@ -181,13 +175,13 @@ test "no floor gets past a continent, however the plates move" (seed: Int) {
 test "a narrow continent leaves new floor wherever it has been" {
   grid = Grid.new(96)
   cell_wide = grid.spacing_km() / place.radius_km
-  owners = grid.centers.map(center => Int(center.z.abs() < cell_wide / 2.0))
-  first_crust =
-    owners.map(plate => Crust { kind: if plate == 1 { :continent } else { :ocean }, formed: -100 })
 
   // At longitude 90, this ring goes two and a half cells north.
   both = [0.0, 100.0].map(speed => plates.turning_about(point_at(0.0, 0.0), speed))
-  var world = Drift.new(grid, both, owners, first_crust)
+  var world = worlds.laid_out(grid, both, center => {
+    if center.z.abs() < cell_wide / 2.0 { (1, :continent) } else { (0, :ocean) }
+  })
+
   world.step()
   for cell, center in world.grid.centers {
     if center.y > 0.99 and 0.0 < center.z < 1.2 * cell_wide {
@@ -264,23 +258,19 @@ test "all the crust that a plate carries wears down, unless a collision pushes i
 // and behind it is the floor of plate 2, which moves with it. Returns the percentage of plate 1
 // that shows again, of what has gone right under the strip where they're fastest.
 fn percent_past(resolution: Int, kind: CrustKind, strip_km: F64, closing: F64, steps: Size) -> F64 {
-  grid = Grid.new(resolution)
   far_shore = strip_km / place.radius_km
-  owners = grid.centers.map(center => {
-    if center.z < 0.0 { 1 } else if center.z < far_shore { 0 } else { 2 }
-  })
-
-  first_crust =
-    owners.map(plate => Crust { kind: if plate == 2 { :ocean } else { kind }, formed: -100 })
   all_plates = [0.0, 180.0, 0.0].map(
     longitude => plates.turning_about(point_at(0.0, longitude), closing / 2.0)
   )
-  var world = Drift.new(grid, all_plates, owners, first_crust)
+  var world = worlds.laid_out(Grid.new(resolution), all_plates, center => {
+    if center.z < 0.0 { (1, kind) } else if center.z < far_shore { (0, kind) } else { (2, :ocean) }
+  })
+
   for _ in 0..steps { world.step() }
 
   turns_back = all_plates.map(plate => plates.rotation(plate, -world.time))
   behind = world.surface.filter(piece => {
-    center = grid.centers[piece.cell]
+    center = world.grid.centers[piece.cell]
     center.x.abs() < 0.25
       and turns_back[0].apply(center).z > far_shore
       and turns_back[1].apply(center).z < 0.0

@@ -1,4 +1,3 @@
-import ../sphere/grid { Grid }
 import ../sphere/place { point_at }
 import ../sphere/regions { Edge }
 import ./crust { Crust }
@@ -68,11 +67,9 @@ test "a range's cause is the hardest push, allowing for erosion since" (pushes: 
 }
 
 test "all of a range halves twice in 92 million years, while its plate carries it" {
-  grid = Grid.new(8)
-  ranges =
-    List.filled(grid.size(), Crust { kind: :continent, formed: 0, uplift: push_of(4000.0, 1) })
+  range = Crust { kind: :continent, formed: 0, uplift: push_of(4000.0, 1) }
   plate = plates.turning_about(point_at(20.0, 10.0), 50.0)
-  var world = Drift.new(grid, [plate], List.filled(grid.size(), 0), ranges)
+  var world = worlds.lone_plate(8, plate, _ => range)
   for _ in 0..46 { world.step() }
   for piece in world.surface { expect 950.0 < (try piece.crust.uplift).height < 1000.0 }
 }

@@ -2,11 +2,36 @@
 
 import random
 import ../sphere/grid { Grid }
-import ../sphere/place { point_at }
+import ../sphere/place { Vector, point_at }
 import ./continents
 import ./crust { Crust, CrustKind }
 import ./drift { Drift }
-import ./plates
+import ./plates { Plate }
+
+// A world whose crust is all 100 million years old. `ground_at` gives the plate and the kind of
+// crust at each cell's center.
+pub fn laid_out(
+  take grid: Grid,
+  all_plates: [Plate],
+  ground_at: fn(Vector) -> (Int, CrustKind),
+) -> Drift {
+  ground = grid.centers.map(center => ground_at(center))
+  owners = ground.map(((plate, _)) => plate)
+  first_crust = ground.map(((_, kind)) => Crust { kind, formed: -100 })
+  Drift.new(grid, all_plates, owners, first_crust)
+}
+
+// A world that's all one plate. `crust_on` gives each cell's crust.
+pub fn lone_plate(resolution: grid.Resolution, plate: Plate, crust_on: fn(Int) -> Crust) -> Drift {
+  cells = Grid.new(resolution)
+  first_crust = List.filled_by(cells.size(), cell => crust_on(cell))
+  Drift.new(cells, [plate], List.filled(first_crust.size, 0), first_crust)
+}
+
+// A new world whose plates have the same shapes as this one's, but these motions and this crust.
+pub fn restarted(world: Drift, all_plates: [Plate], first_crust: [Crust]) -> Drift {
+  Drift.new(world.grid.value, all_plates, world.surface.map(piece => Int(piece.plate)), first_crust)
+}
 
 // Plate 0 is the northern half of the globe, and plate 1 is the southern, which stands still. The
 // north tips over at up to 50 km in a million years. It runs into the south at longitude -90, and
@@ -17,12 +42,10 @@ pub fn tipping(north: CrustKind, south: CrustKind, steps: Size) -> Drift {
 
 // The same, but the higher the north's pole is, the more it slides and the less it tips.
 pub fn turning(pole_latitude: F64, north: CrustKind, south: CrustKind, steps: Size) -> Drift {
-  grid = Grid.new(16)
   pole = point_at(pole_latitude, 0.0)
-  owners = grid.centers.map(center => Int(center.z < 0.02))
-  first_crust = owners.map(plate => Crust { kind: [north, south][plate], formed: -100 })
   both = [plates.turning_about(pole, 50.0), plates.turning_about(pole, 0.0)]
-  var world = Drift.new(grid, both, owners, first_crust)
+  var world =
+    laid_out(Grid.new(16), both, center => if center.z < 0.02 { (1, south) } else { (0, north) })
   for _ in 0..steps { world.step() }
   world
 }

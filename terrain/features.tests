@@ -1,4 +1,4 @@
-import ../geology/crust { Crust, CrustKind }
+import ../geology/crust { CrustKind }
 import ../geology/plates
 import ../geology/worlds { DrawnWorld }
 import ../sphere/grid { Grid }
@@ -52,13 +52,11 @@ test "plates that only slide make no range or trench" {
 // Plate 0 is a band around the equator that stands still. Plate 1 runs into it from the north, and
 // plate 2 from the south.
 fn band_between_caps(band: CrustKind, caps: CrustKind) -> Drift {
-  grid = Grid.new(16)
-  owners =
-    grid.centers.map(center => if center.z > 0.5 { 1 } else if center.z < -0.5 { 2 } else { 0 })
-  first_crust =
-    owners.map(plate => Crust { kind: if plate == 0 { band } else { caps }, formed: -100 })
   all_plates = [0.0, 50.0, 50.0].map(speed => plates.turning_about(point_at(0.0, 0.0), speed))
-  var world = Drift.new(grid, all_plates, owners, first_crust)
+  var world = worlds.laid_out(Grid.new(16), all_plates, center => {
+    if center.z > 0.5 { (1, caps) } else if center.z < -0.5 { (2, caps) } else { (0, band) }
+  })
+
   for _ in 0..12 { world.step() }
   world
 }

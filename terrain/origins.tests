@@ -8,8 +8,7 @@ data Push { step: Int, height: F64, from: Vector }
 fn with_still_plate(drawn: DrawnWorld) -> Drift {
   world = drawn.start()
   all_plates = [plates.turning_about(point_at(0.0, 0.0), 0.0)] + world.plates[1..]
-  owners = world.surface.map(piece => Int(piece.plate))
-  Drift.new(world.grid.value, all_plates, owners, world.surface.map(piece => piece.crust))
+  worlds.restarted(world, all_plates, world.surface.map(piece => piece.crust))
 }
 
 test "a range's origin is the hardest of all the pushes on its cell, allowing for erosion" {

@@ -1,7 +1,6 @@
 import math
 import ../geology/crust { Crust, CrustKind, Uplift }
 import ../geology/worlds { DrawnWorld }
-import ../sphere/grid { Grid }
 import ../sphere/place { point_at }
 import ./sea
 
@@ -40,17 +39,16 @@ test "dry floor shrinks to a sixteenth, and the shelves and what's above them ke
 
 test "hills travel with their plate" {
   // A fifth of a turn about the poles lays the grid on itself. At this speed, it takes ten steps.
-  grid = Grid.new(6)
   plate = plates.turning_about(point_at(90.0, 0.0), math.tau / 5.0 * place.radius_km / 20.0)
-  land = List.filled(grid.size(), Crust { kind: :continent, formed: -100 })
-  var world = Drift.new(grid, [plate], List.filled(grid.size(), 0), land), rng = random.new(1)
+  var world = worlds.lone_plate(6, plate, _ => Crust { kind: :continent, formed: -100 })
+  var rng = random.new(1)
   texture = Texture.new(edit rng)
   before = heights(world, texture)
   for _ in 0..10 { world.step() }
   after = heights(world, texture)
   expect after != before
-  for cell, center in grid.centers {
-    expect after[grid.nearest(plates.rotation(plate, 20).apply(center))] == before[cell]
+  for cell, center in world.grid.centers {
+    expect after[world.grid.nearest(plates.rotation(plate, 20).apply(center))] == before[cell]
   }
 }
 
@@ -62,21 +60,14 @@ fn raised(crust: Crust, height: F64) -> Crust {
 test "a continent that's raised 4,000 m stands about 3,600 m higher" {
   var rng = random.new(1)
   texture = Texture.new(edit rng)
-  grid = Grid.new(16)
   still = plates.turning_about(point_at(90.0, 0.0), 0.0)
   plain = Crust { kind: :continent, formed: -100 }
   [low, high] = [plain, raised(plain, 4000.0)].map(crust => {
-    world = Drift.new(grid, [still], List.filled(grid.size(), 0), List.filled(grid.size(), crust))
-    F64(heights(world, texture).sum()) / F64(grid.size())
+    world = worlds.lone_plate(16, still, _ => crust)
+    F64(heights(world, texture).sum()) / F64(world.grid.size())
   }) else panic("two")
 
   expect 3400.0 <= high - low <= 3800.0
-}
-
-// Works out a world's heights with these crusts on its cells.
-fn heights_with(world: Drift, crusts: [Crust], texture: Texture) -> List<Int> {
-  owners = world.surface.map(piece => Int(piece.plate))
-  heights(Drift.new(world.grid.value, world.plates, owners, crusts), texture)
 }
 
 type Rise = Int where 1000 <= it <= 8500
@@ -101,7 +92,8 @@ test "any crust shows nine tenths of its rise, in peaks and passes, and only whe
     if is_north[cell] { raised(plain[cell], F64(rise)) } else { plain[cell] }
   })
 
-  (low, high) = (heights_with(world, plain, texture), heights_with(world, lifted, texture))
+  low = heights(worlds.restarted(world, world.plates, plain), texture)
+  high = heights(worlds.restarted(world, world.plates, lifted), texture)
   var shares = List<F64>()
   for cell, north in is_north {
     if world.grid.neighbors(cell).any(other => is_north[other] != north) { continue }
