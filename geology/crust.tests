@@ -1,5 +1,11 @@
-fn piece_of(plate: Int, kind: CrustKind, formed: Int, cell: Int = 0) -> Piece {
+pub fn piece_of(plate: Int, kind: CrustKind, formed: Int, cell: Int = 0) -> Piece {
   Piece { cell: u32(cell), plate: u32(plate), home: u32(cell), crust: Crust { kind, formed } }
+}
+
+// Each plate's push has its own time and edge.
+pub fn push_of(height: F64, against: Int) -> Uplift {
+  edge = Edge { inside: 0, outside: u32(against) }
+  Uplift { height, against, hardest_push: height, time: 2 * against, edge }
 }
 
 test "even the newest floor sinks under the oldest continent" {

@@ -1,6 +1,5 @@
 import ../sphere/place { point_at }
-import ../sphere/regions { Edge }
-import ./crust { Crust }
+import ./crust { Crust, push_of }
 import ./drift { Drift }
 import ./plates
 import ./worlds
@@ -19,12 +18,6 @@ test "a range rises over a sinking ocean, and not inland or where the plates par
 test "two continents both crumple" {
   world = worlds.tipping(:continent, :continent, 20)
   expect uplift_at(world, -14.0, -90.0) > 2000.0 and uplift_at(world, -19.0, -90.0) > 2000.0
-}
-
-// Each plate's push has its own time and edge.
-fn push_of(height: F64, against: Int) -> Uplift {
-  edge = Edge { inside: 0, outside: u32(against) }
-  Uplift { height, against, hardest_push: height, time: 2 * against, edge }
 }
 
 test "a nudge from another plate doesn't take the credit for a range, but a harder push does" {

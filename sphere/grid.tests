@@ -1,6 +1,9 @@
 import random
 import ./place { km_between, random_point }
 
+// On every grid.
+pub const north_pole = 0
+
 test "there are twelve pentagons, and the other cells are hexagons" {
   resolution = each(1, 2, 3, 7, 16)
   grid = Grid.new(resolution)

@@ -1,4 +1,5 @@
 import random
+import ./grid { north_pole }
 import ./place { km_between }
 
 fn random_labels(grid: Grid, seed: Int) -> List<Int?> {
@@ -20,7 +21,6 @@ test "each cell goes to its nearest source" {
 
 test "a source doesn't jump over cells that it can't spread to" {
   grid = Grid.new(8)
-  north_pole = 0
   reached = spread(grid, [north_pole, north_pole], (_, cell) => {
     if grid.centers[cell].z.abs() < 0.2 { none } else { 1.0 }
   })

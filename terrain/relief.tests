@@ -1,5 +1,5 @@
 import math
-import ../geology/crust { Crust, CrustKind, Uplift }
+import ../geology/crust { Crust, CrustKind, push_of }
 import ../geology/worlds { DrawnWorld }
 import ../sphere/place { point_at }
 import ./sea
@@ -52,17 +52,12 @@ test "hills travel with their plate" {
   }
 }
 
-fn raised(crust: Crust, height: F64) -> Crust {
-  edge = Edge { inside: 0, outside: 1 }
-  Crust { ..crust, uplift: Uplift { height, against: 1, hardest_push: height, time: 0, edge } }
-}
-
 test "a continent that's raised 4,000 m stands about 3,600 m higher" {
   var rng = random.new(1)
   texture = Texture.new(edit rng)
   still = plates.turning_about(point_at(90.0, 0.0), 0.0)
   plain = Crust { kind: :continent, formed: -100 }
-  [low, high] = [plain, raised(plain, 4000.0)].map(crust => {
+  [low, high] = [plain, Crust { ..plain, uplift: push_of(4000.0, 1) }].map(crust => {
     world = worlds.lone_plate(16, still, _ => crust)
     F64(heights(world, texture).sum()) / F64(world.grid.size())
   }) else panic("two")
@@ -89,7 +84,11 @@ test "any crust shows nine tenths of its rise, in peaks and passes, and only whe
   })
 
   lifted = List.filled_by(plain.size, cell => {
-    if is_north[cell] { raised(plain[cell], F64(rise)) } else { plain[cell] }
+    if is_north[cell] {
+      Crust { ..plain[cell], uplift: push_of(F64(rise), 1) }
+    } else {
+      plain[cell]
+    }
   })
 
   low = heights(worlds.restarted(world, world.plates, plain), texture)

@@ -1,6 +1,7 @@
+import ../sphere/grid { north_pole }
 import ./levels
 import ./model { Model }
-import ./terrains { DrawnTerrain, Terrain, north_pole }
+import ./terrains { DrawnTerrain, Terrain }
 
 fn courses_on(terrain: Terrain) -> List<Int?> {
   Terrain { grid, heights } = terrain

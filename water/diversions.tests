@@ -1,6 +1,7 @@
 import random
+import ../sphere/grid { north_pole }
 import ../tests/refusals { refusal_of }
-import ./terrains { DrawnTerrain, Terrain, north_pole }
+import ./terrains { DrawnTerrain, Terrain }
 
 fn course_of(water: Drainage, cell: Int) -> Int {
   water.flow_of(cell)?.drains_to else panic("expected land")
@@ -80,7 +81,7 @@ test "a list is refused just if it would break a rule, and is otherwise followed
   var rng = random.new(seed), water = drainage_of(drawn.terrain())
   for _ in 0..20 {
     pairs = draw_pairs(water, edit rng)
-    var wanted = water.flows.map(flow => flow?.drains_to)
+    var wanted = courses_of(water)
     for (cell, next) in pairs { wanted[cell] = next }
 
     after = divert(water, pairs) catch e {
@@ -90,7 +91,7 @@ test "a list is refused just if it would break a rule, and is otherwise followed
     }
 
     expect Set.of(pairs.map(pair => pair.0)).size == pairs.size
-    expect after.flows.map(flow => flow?.drains_to) == wanted
+    expect courses_of(after) == wanted
     expect after.flows.map(flow => (flow?.level, flow?.lake))
       == water.flows.map(flow => (flow?.level, flow?.lake))
     expect after.lakes == water.lakes and after.stand_in == water.stand_in
@@ -125,15 +126,4 @@ fn is_to_blame(
     :repeated => pairs.count(pair => pair.0 == cell) > 1
     :circle => way_along(wanted, drains_to).has(cell) and drains_to != flow.drains_to
   }
-}
-
-// Returns the land cells that the water passes, until it gets to the sea or meets its own way.
-fn way_along(all_courses: [Int?], source: Int) -> List<Int> {
-  var way = List<Int>(), cell = source
-  while all_courses[cell] is some(next) and not way.has(cell) {
-    way.push(cell)
-    cell = next
-  }
-
-  way
 }

@@ -2,17 +2,19 @@ import random
 import ./terrains { DrawnTerrain, Terrain }
 
 test "the rules hold on ground that's full of ties" (drawn: DrawnTerrain) {
-  Terrain { grid, heights } = drawn.terrain()
-  expect_rules(work_out(Frozen.of(grid), heights), heights)
+  terrain = drawn.terrain()
+  expect_rules(drainage_of(terrain), terrain.heights)
 }
 
 // The rules that must always hold, found by following the water from every cell.
 pub fn expect_rules(water: Drainage, heights: [Int]) {
   expect (water.stand_in is none) == heights.any(height => height < 0)
+  all_courses = courses_of(water)
   for cell, height in heights {
     expect (water.flow_of(cell) is none) == (height < 0 or water.stand_in == cell)
     flow = water.flow_of(cell) else continue
-    way = way_from(water, cell)
+    way = way_along(all_courses, cell)
+    expect way.size < water.cell_count() and water.grid.neighbors(cell).has(u32(flow.drains_to))
     expect way.map(passed => -flow_on_land(water, passed).level).is_sorted()
     expect way.last() == flow.mouth and water.mouths.has(flow.mouth)
     expect flow.level >= height and (flow.lake is not none) == (flow.level > height)
@@ -32,19 +34,23 @@ fn flow_on_land(water: Drainage, cell: Int) -> Flow {
   water.flow_of(cell) else panic("expected land")
 }
 
-// Returns the land cells that the water passes.
-fn way_from(water: Drainage, source: Int) -> List<Int> {
+// Returns the land cells that the water passes. If it runs in a circle, the way is cut off at one
+// step for each cell.
+fn way_along(all_courses: [Int?], source: Int) -> List<Int> {
   var way = List<Int>(), cell = source
-  while water.flow_of(cell) is some(flow) {
-    expect way.size < water.cell_count() and water.grid.neighbors(cell).has(u32(flow.drains_to))
+  while all_courses[cell] is some(next) and way.size < all_courses.size {
     way.push(cell)
-    cell = flow.drains_to
+    cell = next
   }
 
   way
 }
 
-fn drainage_of(terrain: Terrain) -> Drainage { work_out(Frozen.of(terrain.grid), terrain.heights) }
+fn courses_of(water: Drainage) -> List<Int?> { water.flows.map(flow => flow?.drains_to) }
+
+pub fn drainage_of(terrain: Terrain) -> Drainage {
+  work_out(Frozen.of(terrain.grid), terrain.heights)
+}
 
 pub fn divert(water: Drainage, pairs: [(Int, Int)]) -> Drainage {
   water.diverted(pairs.map(((cell, drains_to)) => Diversion { cell, drains_to }))

@@ -1,7 +1,8 @@
+import ../sphere/grid { north_pole }
 import ./levels
 import ./model { Model }
 import ./spills
-import ./terrains { DrawnTerrain, Terrain, north_pole }
+import ./terrains { DrawnTerrain, Terrain }
 
 fn lakes_on(terrain: Terrain) -> List<Lake> {
   all_levels = levels.find_all(terrain.grid, terrain.heights)

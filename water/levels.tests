@@ -1,4 +1,5 @@
-import ./terrains { DrawnTerrain, north_pole }
+import ../sphere/grid { north_pole }
+import ./terrains { DrawnTerrain }
 
 test stand_in {
   [5, 2, 9, 2]  => 1

@@ -1,6 +1,6 @@
 import ../sphere/place { point_at }
 import ../tests/refusals { refusal_of }
-import ./drainage { Drainage }
+import ./drainage { Drainage, drainage_of }
 import ./terrains { DrawnTerrain, Terrain }
 
 type FewCells = Int where 0 <= it <= 6
@@ -9,8 +9,8 @@ test "the rivers follow the rules on ground that's full of ties" (
   drawn: DrawnTerrain,
   least: FewCells,
 ) {
-  Terrain { grid, heights } = drawn.terrain()
-  expect_rivers(grid, drainage.work_out(Frozen.of(grid), heights), least)
+  terrain = drawn.terrain()
+  expect_rivers(terrain.grid, drainage_of(terrain), least)
 }
 
 fn expect_rivers(grid: Grid, water: Drainage, least: Int) {
@@ -51,8 +51,8 @@ fn greatest_into(grid: Grid, water: Drainage, cell: Int) -> Int? {
 test "a line goes through the centers, and ends at the coast or the next center" (
   drawn: DrawnTerrain,
 ) {
-  Terrain { grid, heights } = drawn.terrain()
-  expect_lines(grid, heights, drainage.work_out(Frozen.of(grid), heights))
+  terrain = drawn.terrain()
+  expect_lines(terrain.grid, terrain.heights, drainage_of(terrain))
 }
 
 fn expect_lines(grid: Grid, heights: [Int], water: Drainage) {
@@ -93,8 +93,7 @@ test "diverted rivers and their lines follow the same rules" (
 }
 
 test "an area that's negative or isn't finite is refused" {
-  Terrain { grid, heights } = terrains.rings([50, -100])
-  water = drainage.work_out(Frozen.of(grid), heights)
+  water = drainage_of(terrains.rings([50, -100]))
   bad = each(-1.0, -1e-300, F64.nan(), F64.infinity(), -F64.infinity())
   expect water.rivers(bad) fails drainage.InvalidArea { .. }
   expect water.rivers(each(0.0, -0.0)).all.size == 1

@@ -1,5 +1,6 @@
+import ../sphere/grid { north_pole }
 import ./levels
-import ./terrains { DrawnTerrain, north_pole }
+import ./terrains { DrawnTerrain }
 
 test "steps are counted to the edge of a plateau, and across any lake on it" {
   terrains.Terrain { grid, heights } = terrains.rings([each(50, 10), each(50, 10), 50, 50, -100])

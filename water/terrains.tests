@@ -1,7 +1,7 @@
 // Small terrains for tests.
 
 import random
-import ../sphere/grid { Grid }
+import ../sphere/grid { Grid, north_pole }
 
 pub data Terrain { grid: Grid, heights: List<Int> }
 
@@ -42,5 +42,3 @@ pub fn rings(profile: [Int]) -> Terrain {
 
   Terrain { grid, heights: heights.map(height => height else profile[profile.size - 1]) }
 }
-
-pub const north_pole = 0
