@@ -177,6 +177,29 @@ pub fn groups<Label: Equal + Plain>(
   found
 }
 
+// Returns the group that each cell is in, such as its lake, as a position in `all_groups`.
+pub fn group_of_each<Group>(
+  cell_count: Size,
+  all_groups: [Group],
+  cells_of: fn(Group) -> [Int],
+) -> List<Int?> {
+  claim result.size == cell_count
+  claim every cell, held in result {
+    if held is some(number) {
+      0 <= number < all_groups.size and cells_of(all_groups[number]).has(cell)
+    } else {
+      every group in all_groups { not cells_of(group).has(cell) }
+    }
+  }
+
+  var group_of = List<Int?>.filled(cell_count, none)
+  for number, group in all_groups {
+    for cell in cells_of(group) { group_of[cell] = number }
+  }
+
+  group_of
+}
+
 // Returns the closed loops of edges around every region of cells that have the same label, apart
 // from those that have none. Each loop has its region on the left, as seen from space.
 pub fn outlines<Label: Equal + Plain>(grid: Grid, label_of: fn(Int) -> Label?) -> List<List<Edge>> {

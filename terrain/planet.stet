@@ -6,6 +6,7 @@ import ../geology/history { Boundary }
 import ../geology/plates { Plate }
 import ../sphere/grid { Grid, InvalidCell, check_cell }
 import ../sphere/place { InvalidPlace, Place, place_of, point_at }
+import ../sphere/regions
 import ../water/drainage { Diversion, Drainage }
 import ./coasts
 import ./features { Feature }
@@ -119,7 +120,7 @@ pub fn map_of(world: Drift, texture: Texture, land_count: Size) -> Planet {
   relief.flatten_dry_floor(edit heights, ground)
 
   all_features = features.find_all(world)
-  feature_of = feature_of_each(heights.size, all_features)
+  feature_of = regions.group_of_each(heights.size, all_features, feature => feature.cells)
   cells = List.filled_by(heights.size, cell => {
     piece = world.surface[cell]
     Cell {
@@ -143,24 +144,6 @@ pub fn map_of(world: Drift, texture: Texture, land_count: Size) -> Planet {
     origins: all_origins,
     ground: proof_only(ground),
   }
-}
-
-fn feature_of_each(cell_count: Size, all_features: [Feature]) -> List<Int?> {
-  claim result.size == cell_count
-  claim every cell, held in result {
-    if held is some(number) {
-      0 <= number < all_features.size and all_features[number].cells.has(cell)
-    } else {
-      every feature in all_features { not feature.cells.has(cell) }
-    }
-  }
-
-  var feature_of = List<Int?>.filled(cell_count, none)
-  for number, feature in all_features {
-    for cell in feature.cells { feature_of[cell] = number }
-  }
-
-  feature_of
 }
 
 // Returns the cell at a latitude and longitude, which are in degrees. It's on the same side of the

@@ -5,8 +5,15 @@ import ../sphere/regions
 import ./lakes { Lake }
 import ./spills
 
-// Returns the cell that each one drains to, or none for the sea and its stand-in.
-pub fn find_all(grid: Grid, levels: [Int], from_spill: [Int?], all_lakes: [Lake]) -> List<Int?> {
+// Returns the cell that each one drains to, or none for the sea and its stand-in. `lake_of` has
+// each cell's position in `all_lakes`.
+pub fn find_all(
+  grid: Grid,
+  levels: [Int],
+  from_spill: [Int?],
+  all_lakes: [Lake],
+  lake_of: [Int?],
+) -> List<Int?> {
   proved require levels.size == grid.size()
   proved require every lake in all_lakes {
     0 <= lake.outlet < levels.size
@@ -14,7 +21,11 @@ pub fn find_all(grid: Grid, levels: [Int], from_spill: [Int?], all_lakes: [Lake]
       and every cell in lake.cells { 0 <= cell < levels.size and levels[cell] == lake.level }
   }
 
-  spec lake_at = lakes.lake_of_each(grid.size(), all_lakes)
+  proved require lake_of.size == levels.size and every cell, held in lake_of {
+    if held is some(lake) {
+      0 <= lake < all_lakes.size and all_lakes[lake].cells.has(cell)
+    }
+  }
 
   claim result.size == levels.size
   claim every cell, course in result {
@@ -23,8 +34,8 @@ pub fn find_all(grid: Grid, levels: [Int], from_spill: [Int?], all_lakes: [Lake]
         and any other in grid.neighbors(cell) { Int(other) == next }
         and if 0 <= next < levels.size {
           levels[next] <= levels[cell]
-            and if lake_at[cell] is some(lake) {
-              lake_at[next] == lake or all_lakes[lake].outlet == next
+            and if lake_of[cell] is some(lake) {
+              lake_of[next] == lake or all_lakes[lake].outlet == next
             }
         }
     } else {
@@ -32,7 +43,6 @@ pub fn find_all(grid: Grid, levels: [Int], from_spill: [Int?], all_lakes: [Lake]
     }
   }
 
-  lake_of = lakes.lake_of_each(grid.size(), all_lakes)
   outlets = Set.of(all_lakes.map(lake => lake.outlet))
   from_outlet = regions.count_steps(
     grid,

@@ -7,7 +7,9 @@ fn courses_on(terrain: Terrain) -> List<Int?> {
   Terrain { grid, heights } = terrain
   all_levels = levels.find_all(grid, heights)
   from_spill = spills.steps_from(grid, all_levels)
-  find_all(grid, all_levels, from_spill, lakes.find_all(grid, heights, all_levels, from_spill))
+  all_lakes = lakes.find_all(grid, heights, all_levels, from_spill)
+  lake_of = regions.group_of_each(grid.size(), all_lakes, lake => lake.cells)
+  find_all(grid, all_levels, from_spill, all_lakes, lake_of)
 }
 
 test "a peak drains to the neighbor of lowest level, and not into a deeper lake" {

@@ -5,6 +5,7 @@ part diversions, journeys
 import math { pi }
 import ../sphere/grid { Grid, InvalidCell, check_cell }
 import ../sphere/place { InvalidPlace, point_at, radius_km }
+import ../sphere/regions
 import ../terrain/slope
 import ./basins
 import ./circles
@@ -111,8 +112,8 @@ pub fn work_out(take grid: Frozen<Grid>, take heights: List<Int>) -> Drainage {
   all_levels = levels.find_all(grid, heights)
   from_spill = spills.steps_from(grid, all_levels)
   all_lakes = lakes.find_all(grid, heights, all_levels, from_spill)
-  lake_of = lakes.lake_of_each(grid.size(), all_lakes)
-  all_courses = courses.find_all(grid, all_levels, from_spill, all_lakes)
+  lake_of = regions.group_of_each(grid.size(), all_lakes, lake => lake.cells)
+  all_courses = courses.find_all(grid, all_levels, from_spill, all_lakes, lake_of)
   all_basins = basins.find_all(grid, all_courses)
   flows = List.filled_by(grid.size(), cell => {
     some(Flow {

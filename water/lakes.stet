@@ -62,22 +62,3 @@ pub spec fn Lake.is_filled(self, heights: [Int], levels: [Int]) -> Bool {
       0 <= cell < levels.size and levels[cell] == @level and 0 < @level - heights[cell] <= @depth
     }
 }
-
-// Returns the lake that each cell is in, as a position in `all_lakes`.
-pub fn lake_of_each(cell_count: Size, all_lakes: [Lake]) -> List<Int?> {
-  claim result.size == cell_count
-  claim every cell, held in result {
-    if held is some(number) {
-      0 <= number < all_lakes.size and all_lakes[number].cells.has(cell)
-    } else {
-      every lake in all_lakes { not lake.cells.has(cell) }
-    }
-  }
-
-  var lake_of = List<Int?>.filled(cell_count, none)
-  for number, lake in all_lakes {
-    for cell in lake.cells { lake_of[cell] = number }
-  }
-
-  lake_of
-}

@@ -28,7 +28,7 @@ test "the lakes and their outlets agree with a plain model" (drawn: DrawnTerrain
   Terrain { grid, heights } = terrain
   plain = Model { grid, heights, levels: levels.find_all(grid, heights) }
   found = lakes_on(terrain)
-  for cell, number in lake_of_each(grid.size(), found) {
+  for cell, number in regions.group_of_each(grid.size(), found, lake => lake.cells) {
     expect plain.lake_around(cell) == (number.map(at => found[at].cells.sorted()) else [])
   }
 
