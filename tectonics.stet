@@ -16,6 +16,7 @@ import ./terrain/origins
 import ./terrain/planet
 import ./terrain/relief { Texture }
 import ./water/drainage
+import ./water/flows
 import ./water/lakes
 import ./water/rivers
 
@@ -29,7 +30,7 @@ pub type Feature = features.Feature
 pub type FeatureKind = features.FeatureKind
 pub type Origin = origins.Origin
 pub type Drainage = drainage.Drainage
-pub type Flow = drainage.Flow
+pub type Flow = flows.Flow
 pub type Lake = lakes.Lake
 pub type Rivers = rivers.Rivers
 pub type River = rivers.River

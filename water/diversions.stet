@@ -55,28 +55,14 @@ pub fn Drainage.diverted(self, diversions: [Diversion]) -> Drainage fails Invali
 
   claim if fails refusal { @is_at_fault(diversions, refusal) }
 
-  all_courses = @courses_after(diversions)
-  all_basins = basins.find_all(@grid, all_courses)
-  flows = List.filled_by(@cell_count(), cell => {
-    some(Flow {
-      ..try @flows[cell],
-      drains_to: try all_courses[cell],
-      catchment: all_basins.catchments[cell],
-      mouth: all_basins.mouths[cell],
-    })
-  })
+  runoff = flows.along(
+    @grid,
+    @courses_after(diversions),
+    cell => on_land(@flows, cell).level,
+    cell => on_land(@flows, cell).lake,
+  )
 
-  mouths = all_basins.list_mouths(all_courses)
-  prove flows.count(flow => flow is not none) == all_courses.count(course => course is not none)
-  prove every mouth in mouths {
-    mouths.has(mouth)
-      and 0 <= mouth < flows.size
-      and flows[mouth]?.catchment == all_basins.catchments[mouth]
-  }
-
-  prove mouths.sum(mouth => flows[mouth]?.catchment else 0)
-    == mouths.sum(mouth => all_basins.catchments.get(mouth) else 0)
-  Drainage { ..self, mouths, flows }
+  Drainage { ..self, mouths: runoff.mouths, flows: runoff.flows }
 }
 
 // Returns the cell that each one would drain to, or none for the sea and its stand-in.

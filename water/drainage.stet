@@ -7,27 +7,13 @@ import ../sphere/grid { Grid, InvalidCell, check_cell }
 import ../sphere/place { InvalidPlace, point_at, radius_km }
 import ../sphere/regions
 import ../terrain/slope
-import ./basins
 import ./circles
 import ./courses
+import ./flows { Flow, on_land, runs_downstream }
 import ./lakes { Lake }
 import ./levels
 import ./rivers { Rivers }
 import ./spills
-
-// What water does on a land cell. `drains_to` and `mouth` are positions in the planet's `cells`.
-pub data Flow {
-  // The least height that water must rise to, to get from here to the sea, in meters.
-  level: Int,
-  // The lake that it's part of, as a position in the drainage's `lakes`.
-  lake: Int?,
-  // One of its neighbors.
-  drains_to: Int,
-  // How many cells drain through it, itself included.
-  catchment: Int,
-  // The last land cell that its water passes.
-  mouth: Int,
-}
 
 pub type Drainage {
   pub readonly lakes: List<Lake>,
@@ -74,25 +60,6 @@ pub type Drainage {
   claim @mouths.sum(mouth => @flows[mouth]?.catchment else 0)
     == @flows.count(flow => flow is not none)
 
-// With each step, the level never rises, the catchment grows and the mouth stays the same. The
-// mouth is the cell that the water leaves the land from.
-pub spec fn runs_downstream(flows: [Flow?]) -> Bool {
-  every cell, held in flows {
-    if held is some(flow) {
-      0 <= flow.drains_to < flows.size
-        and flow.catchment >= 1
-        and if flows[flow.drains_to] is some(next) {
-          next.level <= flow.level
-            and next.catchment > flow.catchment
-            and next.mouth == flow.mouth
-            and flow.mouth != cell
-        } else {
-          flow.mouth == cell
-        }
-    }
-  }
-}
-
 pub data InvalidArea { area: F64 }
 
 InvalidArea is Shown {
@@ -114,19 +81,15 @@ pub fn work_out(take grid: Frozen<Grid>, take heights: List<Int>) -> Drainage {
   all_lakes = lakes.find_all(grid, heights, all_levels, from_spill)
   lake_of = regions.group_of_each(grid.size(), all_lakes, lake => lake.cells)
   all_courses = courses.find_all(grid, all_levels, from_spill, all_lakes, lake_of)
-  all_basins = basins.find_all(grid, all_courses)
-  flows = List.filled_by(grid.size(), cell => {
-    some(Flow {
-      level: all_levels[cell],
-      lake: lake_of[cell],
-      drains_to: try all_courses[cell],
-      catchment: all_basins.catchments[cell],
-      mouth: all_basins.mouths[cell],
-    })
-  })
-
-  mouths = all_basins.list_mouths(all_courses)
-  Drainage { lakes: all_lakes, mouths, stand_in: levels.stand_in(heights), flows, grid, heights }
+  runoff = flows.along(grid, all_courses, cell => all_levels[cell], cell => lake_of[cell])
+  Drainage {
+    lakes: all_lakes,
+    mouths: runoff.mouths,
+    stand_in: levels.stand_in(heights),
+    flows: runoff.flows,
+    grid,
+    heights,
+  }
 }
 
 // Returns what water does at a latitude and longitude, or none on the sea or its stand-in.

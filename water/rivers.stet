@@ -4,7 +4,7 @@ import ../sphere/grid { Grid, InvalidCell, check_cell }
 import ../sphere/place { Place, km_over_ground, place_of }
 import ../sphere/regions { Edge }
 import ../terrain/coasts
-import ./drainage { Flow }
+import ./flows { Flow, on_land }
 
 pub data River {
   // From the source down, as positions in the planet's `cells`. Some may be in lakes.
@@ -66,7 +66,7 @@ pub fn find_all(grid: Grid, heights: [Int], flows: [Flow?], is_enough: fn(Int) -
 
   var cells = List.filled_by(flows.size, cell => cell)
   cells.retain(cell => flows[cell] is some(flow) and is_enough(flow.catchment))
-  cells.sort_by_int(cell => -flow_on(flows, cell).catchment)
+  cells.sort_by_int(cell => -on_land(flows, cell).catchment)
 
   // In that order, a cell comes after the one that it drains to, and the first to arrive at a cell
   // is the one that goes on. The rivers are also started in the order that they're listed in.
@@ -94,7 +94,7 @@ pub fn find_all(grid: Grid, heights: [Int], flows: [Flow?], is_enough: fn(Int) -
       }
     }
 
-    next = flow_on(flows, cell).drains_to
+    next = on_land(flows, cell).drains_to
     if river_of_each[next] is some(number) and branches[number].upstream.last() == next {
       branches[number].upstream.push(cell)
       river_of_each[cell] = number
@@ -115,12 +115,10 @@ pub fn find_all(grid: Grid, heights: [Int], flows: [Flow?], is_enough: fn(Int) -
   Rivers { all, river_of_each }
 }
 
-fn flow_on(flows: [Flow?], cell: Int) -> Flow { flows[cell] else panic("a river is on land") }
-
 fn river_along(grid: Grid, heights: [Int], flows: [Flow?], branch: Branch) -> River {
   cells = branch.upstream.reversed()
   last = branch.upstream[0]
-  Flow { catchment, drains_to, .. } = flow_on(flows, last)
+  Flow { catchment, drains_to, .. } = on_land(flows, last)
 
   var points = cells.map(cell => grid.centers[cell])
   points.push(
