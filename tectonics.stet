@@ -34,7 +34,7 @@ pub type Flow = flows.Flow
 pub type Lake = lakes.Lake
 pub type Rivers = rivers.Rivers
 pub type River = rivers.River
-pub type InvalidArea = drainage.InvalidArea
+pub type InvalidArea = rivers.InvalidArea
 pub type Diversion = drainage.Diversion
 pub type InvalidDiversion = drainage.InvalidDiversion
 pub type DiversionFault = drainage.DiversionFault
@@ -67,7 +67,7 @@ pub fn generate(settings: Settings, edit rng: random.Rng, steps: Size = 40) -> P
 pub fn check_river_area(least_area: F64) fails InvalidArea {
   claim succeeds == (least_area >= 0.0 and least_area.is_finite())
 
-  drainage.check_least_area(least_area)
+  rivers.check_river_area(least_area)
 }
 
 pub data Settings {

@@ -12,7 +12,7 @@ import ./courses
 import ./flows { Flow, on_land, runs_downstream }
 import ./lakes { Lake }
 import ./levels
-import ./rivers { Rivers }
+import ./rivers { InvalidArea, Rivers, check_river_area }
 import ./spills
 
 pub type Drainage {
@@ -59,18 +59,6 @@ pub type Drainage {
   }
   claim @mouths.sum(mouth => @flows[mouth]?.catchment else 0)
     == @flows.count(flow => flow is not none)
-
-pub data InvalidArea { area: F64 }
-
-InvalidArea is Shown {
-  fn text(self) -> Text {
-    "a river's least area has to be finite and at least 0, not {@area}"
-  }
-}
-
-pub fn check_least_area(area: F64) fails InvalidArea {
-  if area < 0.0 or not area.is_finite() { fail InvalidArea { area } }
-}
 
 pub fn work_out(take grid: Frozen<Grid>, take heights: List<Int>) -> Drainage {
   require heights.size == grid.size()
@@ -126,6 +114,6 @@ pub fn Drainage.rivers(self, least_area: F64) -> Rivers fails InvalidArea {
     }
   }
 
-  check_least_area(least_area)
+  check_river_area(least_area)
   rivers.find_all(@grid, @heights, @flows, catchment => @area_of(catchment) >= least_area)
 }

@@ -49,6 +49,18 @@ pub fn Rivers.river_of(self, cell: Int) -> Int? fails InvalidCell {
 
 pub fn Rivers.cell_count(self) -> Size { @river_of_each.size }
 
+pub data InvalidArea { area: F64 }
+
+InvalidArea is Shown {
+  fn text(self) -> Text {
+    "a river's least area has to be finite and at least 0, not {@area}"
+  }
+}
+
+pub fn check_river_area(least_area: F64) fails InvalidArea {
+  if least_area < 0.0 or not least_area.is_finite() { fail InvalidArea { area: least_area } }
+}
+
 // A river as it's followed up from its last cell.
 data Branch { upstream: List<Int>, joins: Int? }
 

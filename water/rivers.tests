@@ -95,7 +95,7 @@ test "diverted rivers and their lines follow the same rules" (
 test "an area that's negative or isn't finite is refused" {
   water = drainage_of(terrains.rings([50, -100]))
   bad = each(-1.0, -1e-300, F64.nan(), F64.infinity(), -F64.infinity())
-  expect water.rivers(bad) fails drainage.InvalidArea { .. }
+  expect water.rivers(bad) fails InvalidArea { .. }
   expect water.rivers(each(0.0, -0.0)).all.size == 1
   expect water.rivers(F64.max_value()).all.is_empty()
 
