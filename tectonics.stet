@@ -1,4 +1,11 @@
 // Builds whole-globe terrain by moving rigid plates over a sphere of cells.
+//
+// The code is in layers, and each only imports those before it.
+// - sphere/ has the grid of cells, and geometry on it.
+// - geology/ moves the plates and their crust. Start at `Drift.step`.
+// - terrain/ turns that crust into heights, coastlines, ranges and trenches.
+// - water/ works out lakes and rivers from the heights. Start at `drainage.work_out`.
+// - planet.stet puts those together as the map that a caller gets.
 
 pub module
 
@@ -9,11 +16,11 @@ import ./geology/crust
 import ./geology/drift { Drift }
 import ./geology/history
 import ./geology/plates
+import ./planet
 import ./sphere/grid { Grid, check_cell }
 import ./sphere/place
 import ./terrain/features
 import ./terrain/origins
-import ./terrain/planet
 import ./terrain/relief { Texture }
 import ./water/drainage
 import ./water/flows

@@ -1,8 +1,8 @@
 // The plates, the crust that they start with and the boundaries between them.
 
 import tectonics { Planet, Settings }
+import ../planet
 import ../sphere/grid { Grid }
-import ../terrain/planet
 import ./geometry { is_at, sides_of }
 import ./planets { Coarse, DrawnSettings, earthlike, make, start, usual }
 

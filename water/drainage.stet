@@ -60,6 +60,9 @@ pub type Drainage {
   claim @mouths.sum(mouth => @flows[mouth]?.catchment else 0)
     == @flows.count(flow => flow is not none)
 
+// Each stage has a module, and builds on those before it: how high water rises on each cell, where
+// it can spill lower, the lakes, the course that each cell drains by, and the flows along those
+// courses.
 pub fn work_out(take grid: Frozen<Grid>, take heights: List<Int>) -> Drainage {
   require heights.size == grid.size()
   claim result.heights == heights and result.stand_in == levels.stand_in(heights)

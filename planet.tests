@@ -1,6 +1,6 @@
 import random
-import ../geology/worlds { DrawnWorld }
-import ../sphere/place { Vector, km_between, random_point }
+import ./geology/worlds { DrawnWorld }
+import ./sphere/place { Vector, km_between, random_point }
 
 test "the highest ground is the land, even where it's flattened" {
   world = worlds.tipping(:continent, :ocean, 10)

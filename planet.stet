@@ -1,19 +1,19 @@
-// The finished map.
+// The finished map. It puts the terrain together, and works out its drainage when asked.
 
-import ../geology/crust { CrustKind }
-import ../geology/drift { Drift }
-import ../geology/history { Boundary }
-import ../geology/plates { Plate }
-import ../sphere/grid { Grid, InvalidCell, check_cell }
-import ../sphere/place { InvalidPlace, Place, place_of, point_at }
-import ../sphere/regions
-import ../water/drainage { Diversion, Drainage }
-import ./coasts
-import ./features { Feature }
-import ./origins { Origin }
-import ./relief { Texture }
-import ./sea
-import ./slope
+import ./geology/crust { CrustKind }
+import ./geology/drift { Drift }
+import ./geology/history { Boundary }
+import ./geology/plates { Plate }
+import ./sphere/grid { Grid, InvalidCell, check_cell }
+import ./sphere/place { InvalidPlace, Place, place_of, point_at }
+import ./sphere/regions
+import ./terrain/coasts
+import ./terrain/features { Feature }
+import ./terrain/origins { Origin }
+import ./terrain/relief { Texture }
+import ./terrain/sea
+import ./terrain/slope
+import ./water/drainage { Diversion, Drainage }
 
 pub data Cell {
   center: Place,
