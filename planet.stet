@@ -9,6 +9,7 @@ import ./sphere/place { InvalidPlace, Place, place_of, point_at }
 import ./sphere/regions
 import ./terrain/coasts
 import ./terrain/features { Feature }
+import ./terrain/lowlands
 import ./terrain/origins { Origin }
 import ./terrain/relief { Texture }
 import ./terrain/sea
@@ -117,7 +118,7 @@ pub fn map_of(world: Drift, texture: Texture, land_count: Size) -> Planet {
 
   ground = relief.heights(world, texture)
   var heights = sea.flood(ground, land_count)
-  relief.flatten_dry_floor(edit heights, ground)
+  lowlands.flatten_dry_floor(edit heights, ground)
 
   all_features = features.find_all(world)
   feature_of = regions.group_of_each(heights.size, all_features, feature => feature.cells)

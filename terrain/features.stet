@@ -3,7 +3,7 @@
 import ../geology/boundaries { meeting_of }
 import ../geology/drift { Drift }
 import ../sphere/regions
-import ./relief
+import ./trenches { trench_at }
 
 // A range may be under the sea, as most of an island arc is.
 pub type FeatureKind = range | trench
@@ -64,7 +64,7 @@ fn is_pushed_by_its_cause(world: Drift, cell: Int) -> Bool {
 // An old range can be dragged into a trench, and then the cell counts as whichever is greater.
 fn cause_at(world: Drift, cell: Int) -> (FeatureKind, Int)? {
   piece = world.surface[cell]
-  trench = relief.trench_at(world, cell)
+  trench = trench_at(world, cell)
   net_rise = (piece.crust.uplift?.height else 0.0) - (trench?.depth else 0.0)
   if piece.crust.uplift is some(uplift) and net_rise >= least_relief {
     (:range, collision_of(world, piece.plate, uplift.against))
@@ -84,6 +84,6 @@ fn collision_of(world: Drift, plate: Int, other: Int) -> Int {
 pub spec fn other_plate(world: Drift, cell: Int, kind: FeatureKind) -> Int? {
   match kind {
     :range => world.surface[cell].crust.uplift?.against
-    :trench => relief.trench_at(world, cell)?.under
+    :trench => trench_at(world, cell)?.under
   }
 }

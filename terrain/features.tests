@@ -40,7 +40,7 @@ test "of two ocean floors, the lower plate number gets an arc and the other a tr
 
   for piece in world.surface {
     is_off_axis = world.grid.centers[piece.cell].x.abs() < 0.8
-    if piece.plate == 0 { expect relief.trench_at(world, piece.cell) is none }
+    if piece.plate == 0 { expect trench_at(world, piece.cell) is none }
     if piece.plate == 1 and is_off_axis { expect piece.crust.uplift is none }
   }
 }
@@ -88,7 +88,7 @@ test "a cell is in a range or a trench just if it's been moved by 1,000 m" (draw
 
   for cell, piece in world.surface {
     raised = piece.crust.uplift?.height else 0.0
-    lowered = relief.trench_at(world, cell)?.depth else 0.0
+    lowered = trench_at(world, cell)?.depth else 0.0
     expect (kinds.get(cell) == :range) == (raised - lowered >= 1000.0)
     expect (kinds.get(cell) == :trench) == (lowered - raised >= 1000.0)
   }

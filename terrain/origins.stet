@@ -4,7 +4,7 @@ import ../geology/drift { Drift }
 import ../geology/plates
 import ../sphere/place { Place, place_of }
 import ./features { Feature, FeatureKind }
-import ./relief
+import ./trenches { trench_at }
 
 // A range's cell has the origin of its hardest push, and a trench's that of the present collision.
 pub data Origin {
@@ -42,7 +42,7 @@ fn origin_at(world: Drift, cell: Int, kind: FeatureKind) -> Origin {
       uplift = piece.crust.uplift else panic("a range has been raised")
       (world.time - uplift.time, uplift.edge)
     }
-    :trench => (0, relief.trench_at(world, cell)?.edge else panic("a trench is sinking"))
+    :trench => (0, trench_at(world, cell)?.edge else panic("a trench is sinking"))
   }
 
   turn_since = plates.rotation(world.plates[piece.plate], time)

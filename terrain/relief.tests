@@ -2,7 +2,6 @@ import math
 import ../geology/crust { Crust, CrustKind, push_of }
 import ../geology/worlds { DrawnWorld }
 import ../sphere/place { point_at }
-import ./sea
 
 // Returns the heights at these latitudes, along one meridian.
 fn profile(world: Drift, longitude: F64, latitudes: [F64]) -> List<Int> {
@@ -21,20 +20,6 @@ test "the floor gets deeper away from a ridge" {
   world = worlds.tipping(:ocean, :ocean, 40)
   [old_floor, flank, ridge] = profile(world, 90.0, [-20.0, 8.0, 20.0]) else panic("three")
   expect old_floor < flank < ridge
-}
-
-test "flattening the dry floor never turns a slope around" (drawn: List<i16>, wanted: u8) {
-  ground = drawn.map(height => Int(height)).sorted_by(height => -height)
-  var falling = sea.flood(ground, Int(wanted) % (ground.size + 1))
-  flatten_dry_floor(edit falling, ground)
-  expect falling.reversed().is_sorted()
-}
-
-test "dry floor shrinks to a sixteenth, and the shelves and what's above them keep their shape" {
-  ground = [1000, -500, -2100, -3700, -3800]
-  var flooded = sea.flood(ground, 4)
-  flatten_dry_floor(edit flooded, ground)
-  expect flooded == [1701, 201, 101, 1, -101]
 }
 
 test "hills travel with their plate" {
