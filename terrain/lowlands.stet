@@ -1,6 +1,10 @@
 // Flattens the ocean floor that the sea has left dry.
 
 import ./relief { shelf_height }
+import ./sea { lowest_land_height }
+
+// Dry floor keeps one meter of height in this many.
+const flattening = 16
 
 // If there's less continent than the land that was asked for, the sea has to fall below the
 // shelves, which would leave every continent as a plateau some km high. So the floor that's dry is
@@ -19,14 +23,20 @@ pub fn flatten_dry_floor(edit flooded: [Int], ground: [Int]) {
     }
   }
 
-  lowest_land = flooded.find(1) else return
-  drop = shelf_height - ground[lowest_land]
-  if drop <= 0 { return }
-  for edit height in flooded { height = flattened(height, drop) }
+  // `sea.flood` gives its lowest land this height, so only a planet with no land has no such cell.
+  lowest_land = flooded.find(lowest_land_height) else return
+  floor_rise = shelf_height - ground[lowest_land]
+  if floor_rise <= 0 { return }
+  for edit height in flooded { height = flattened(height, floor_rise) }
 }
 
-// The sea is `drop` meters below the shelves, and that much of the land shrinks to a sixteenth.
-fn flattened(height: Int, drop: Int) -> Int {
-  below_shelf = (drop - (height - 1)).clamp(0, drop)
-  height + below_shelf * 15 / 16 - drop * 15 / 16
+// The dry floor rises by `floor_rise` meters from the lowest land to the shelves. That rise
+// shrinks, so the shelves come down, and all that's above them comes down as far.
+fn flattened(height: Int, floor_rise: Int) -> Int {
+  if height < lowest_land_height { return height }
+  above_shelf = height - (lowest_land_height + floor_rise)
+  lowered_shelf = lowest_land_height + shrunk(floor_rise)
+  if above_shelf >= 0 { lowered_shelf + above_shelf } else { lowered_shelf - shrunk(-above_shelf) }
 }
+
+fn shrunk(meters: Int) -> Int { meters.ceil_div(flattening) }

@@ -13,3 +13,10 @@ test "dry floor shrinks to a sixteenth, and the shelves and what's above them ke
   flatten_dry_floor(edit flooded, ground)
   expect flooded == [1701, 201, 101, 1, -101]
 }
+
+test "dry floor is measured down from the shelves, and a part of a meter counts as a whole one" {
+  ground = [-500, -501, -516, -517, -533]
+  var flooded = sea.flood(ground, 5)
+  flatten_dry_floor(edit flooded, ground)
+  expect flooded == [4, 3, 3, 2, 1]
+}

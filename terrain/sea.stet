@@ -1,5 +1,8 @@
 // Sets the sea level so that an exact number of cells are land.
 
+// In meters. The sea is put just this far below the lowest cell that stays dry.
+pub const lowest_land_height = 1
+
 // Returns the heights as measured from the sea, which leaves the highest `land_count` cells dry. Of
 // cells that tie, those with lower numbers stay dry. Land is at least 1 and sea at most -1, so a
 // height's sign always says which it is.
@@ -15,6 +18,9 @@ pub fn flood(heights: [Int], land_count: Size) -> List<Int> {
       }
     }
   }
+
+  // If there's any land, one of its cells has the least height that land can.
+  claim land_count == 0 or result.has(lowest_land_height)
 
   // Flooding never flattens a slope or turns it around.
   claim every high in 0..heights.size {
@@ -32,10 +38,10 @@ pub fn flood(heights: [Int], land_count: Size) -> List<Int> {
     invariant every later in rank..ranked.size { flooded[ranked[later]] == -1 }
     invariant every done in 0..rank {
       flooded[ranked[done]]
-        == heights[ranked[done]] - shore + if done < land_count { 1 } else { -1 }
+        == heights[ranked[done]] - shore + if done < land_count { lowest_land_height } else { -1 }
     }
 
-    flooded[cell] = heights[cell] - shore + if rank < land_count { 1 } else { -1 }
+    flooded[cell] = heights[cell] - shore + if rank < land_count { lowest_land_height } else { -1 }
   }
 
   flooded
