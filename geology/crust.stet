@@ -7,10 +7,14 @@ pub type CrustKind = ocean | continent
 // Times are in millions of years since the drift began, so the first crust formed before 0.
 pub data Crust { kind: CrustKind, formed: Int, uplift: Uplift? = none }
 
-// How many meters collisions have added. The rest is about the hardest push in any one step,
-// allowing for erosion since. It came at `time`, from meeting the plate `against` at `edge`. That's
-// where the boundary was on the globe then, so it doesn't move with the plate.
-pub data Uplift { height: F64, against: Int, hardest_push: F64, time: Int, edge: Edge }
+// How many meters collisions have added in all, and the hardest push in any one step. Both heights
+// wear down alike, so a later push only has to beat what's left of that one.
+pub data Uplift { height: F64, hardest: Push }
+
+// What one step of a collision adds to a cell, in meters. It came at `time`, from meeting the plate
+// `against` at `edge`. That's where the boundary was on the globe then, so it doesn't move with the
+// plate.
+pub data Push { height: F64, against: Int, time: Int, edge: Edge }
 
 // The crust that a plate has over one cell. `home` is where the plate's sheet keeps it. A patch,
 // which only covers a crack until the next step, has none. A step holds three pieces for each

@@ -3,10 +3,12 @@ pub fn piece_of(plate: Int, kind: CrustKind, formed: Int, cell: Int = 0) -> Piec
 }
 
 // Each plate's push has its own time and edge.
-pub fn push_of(height: F64, against: Int) -> Uplift {
-  edge = Edge { inside: 0, outside: u32(against) }
-  Uplift { height, against, hardest_push: height, time: 2 * against, edge }
+pub fn push_of(height: F64, against: Int) -> Push {
+  Push { height, against, time: 2 * against, edge: Edge { inside: 0, outside: u32(against) } }
 }
+
+// A range that plate 1 has raised in a single push.
+pub fn uplift_of(height: F64) -> Uplift { Uplift { height, hardest: push_of(height, 1) } }
 
 test "even the newest floor sinks under the oldest continent" {
   (floor, continent) = (piece_of(0, :ocean, 80), piece_of(1, :continent, -3000))

@@ -2,7 +2,7 @@
 
 import ../sphere/grid { Grid }
 import ./boundaries
-import ./crust { Crust, Piece, Uplift }
+import ./crust { Crust, Piece, Push }
 import ./gaps
 import ./history { History }
 import ./margins { Margins }
@@ -196,7 +196,7 @@ fn Drift.raise_mountains(edit self) {
 }
 
 // Returns the push that a cell gets in the latest step.
-pub fn Drift.push_on(self, cell: Int) -> Uplift? {
+pub fn Drift.push_on(self, cell: Int) -> Push? {
   mountains.push_at(@surface, try @margins.at(cell), step_length, @time)
 }
 

@@ -1,7 +1,7 @@
 // Raises mountains beside collisions, and wears them down. They belong to the crust, so they go on
 // traveling with it after the collision is over.
 
-import ./crust { Piece, Uplift }
+import ./crust { Piece, Push, Uplift }
 import ./margins { Margin }
 
 // How a collision shapes the crust on one side. The crest is `crest_km` from the boundary, and
@@ -29,28 +29,25 @@ fn belt_on(side: Piece, other: Piece) -> Belt? {
 
 // Returns what a cell with this margin gains in a step of this many million years, which ends at
 // `time`.
-pub fn push_at(surface: [Piece], margin: Margin, step_length: Int, time: Int) -> Uplift? {
+pub fn push_at(surface: [Piece], margin: Margin, step_length: Int, time: Int) -> Push? {
   contact = margin.contact
   if contact.meeting.motion != :colliding { return none }
   other = surface[contact.edge.outside]
   belt = try belt_on(surface[contact.edge.inside], other)
   height =
     belt.rise * contact.closing * F64(step_length) * bell(margin.km - belt.crest_km, belt.width_km)
-  Uplift { height, against: other.plate, hardest_push: height, time, edge: contact.edge }
+  Push { height, against: other.plate, time, edge: contact.edge }
 }
 
 // Returns a cell's uplift after one more step of erosion, and perhaps a push.
-pub fn after_step(uplift: Uplift?, push: Uplift?) -> Uplift? {
-  var next = uplift else return push
+pub fn after_step(uplift: Uplift?, push: Push?) -> Uplift? {
+  var next = uplift else return push.map(first => Uplift { height: first.height, hardest: first })
   next.height *= kept_each_step
-  next.hardest_push *= kept_each_step
+  next.hardest.height *= kept_each_step
   added = push else return next
   next.height += added.height * (1.0 - next.height / greatest_uplift)
-  if added.hardest_push > next.hardest_push {
-    Uplift { ..added, height: next.height }
-  } else {
-    next
-  }
+  if added.height > next.hardest.height { next.hardest = added }
+  next
 }
 
 // Falls smoothly from 1 at an offset of 0, through about a third at `width`.

@@ -1,5 +1,5 @@
 import ../sphere/place { point_at }
-import ./crust { Crust, push_of }
+import ./crust { Crust, push_of, uplift_of }
 import ./drift { Drift }
 import ./plates
 import ./worlds
@@ -21,15 +21,14 @@ test "two continents both crumple" {
 }
 
 test "a nudge from another plate doesn't take the credit for a range, but a harder push does" {
-  range = Uplift { ..push_of(500.0, 1), height: 4000.0 }
-  expect after_step(range, push_of(20.0, 2))?.against == 1
-  expect after_step(range, push_of(600.0, 2))?.against == 2
+  range = Uplift { height: 4000.0, hardest: push_of(500.0, 1) }
+  expect after_step(range, push_of(20.0, 2))?.hardest.against == 1
+  expect after_step(range, push_of(600.0, 2))?.hardest.against == 2
 }
 
 test "of two pushes that tie, the earlier keeps the credit" {
-  earlier = push_of(500.0, 1)
-  both = try after_step(earlier, push_of(500.0 * kept_each_step, 2))
-  expect (both.against, both.time, both.edge) == (1, earlier.time, earlier.edge)
+  both = try after_step(uplift_of(500.0), push_of(500.0 * kept_each_step, 2))
+  expect both.hardest == push_of(500.0 * kept_each_step, 1)
 }
 
 test "a range levels off while it's pushed, and wears away afterward" {
@@ -41,7 +40,7 @@ test "a range levels off while it's pushed, and wears away afterward" {
 }
 
 test "a range halves in about 45 million years" {
-  var uplift: Uplift? = push_of(4000.0, 1)
+  var uplift: Uplift? = uplift_of(4000.0)
   for _ in 0..44 / drift.step_length { uplift = after_step(uplift, none) }
   expect (try after_step(uplift, none)).height < 2000.0 < (try uplift).height
 }
@@ -54,13 +53,12 @@ test "a range's cause is the hardest push, allowing for erosion since" (pushes: 
     for edit earlier in left_of { earlier.1 *= kept_each_step }
     if push is some(height) { left_of.push((step, F64(height))) }
     hardest = left_of.max_by(each_one => each_one.1).map(((from, left)) => push_of(left, from))
-    expect uplift?.against == hardest?.against
-    expect uplift?.time == hardest?.time and uplift?.edge == hardest?.edge
+    expect uplift?.hardest == hardest
   }
 }
 
 test "all of a range halves twice in 92 million years, while its plate carries it" {
-  range = Crust { kind: :continent, formed: 0, uplift: push_of(4000.0, 1) }
+  range = Crust { kind: :continent, formed: 0, uplift: uplift_of(4000.0) }
   plate = plates.turning_about(point_at(20.0, 10.0), 50.0)
   var world = worlds.lone_plate(8, plate, _ => range)
   for _ in 0..46 { world.step() }

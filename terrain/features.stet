@@ -58,7 +58,8 @@ pub fn find_all(world: Drift) -> List<Feature> {
 }
 
 fn is_pushed_by_its_cause(world: Drift, cell: Int) -> Bool {
-  world.push_on(cell) is some(push) and push.against == world.surface[cell].crust.uplift?.against
+  world.push_on(cell) is some(push)
+    and push.against == world.surface[cell].crust.uplift?.hardest.against
 }
 
 // An old range can be dragged into a trench, and then the cell counts as whichever is greater.
@@ -67,7 +68,7 @@ fn cause_at(world: Drift, cell: Int) -> (FeatureKind, Int)? {
   trench = trench_at(world, cell)
   net_rise = (piece.crust.uplift?.height else 0.0) - (trench?.depth else 0.0)
   if piece.crust.uplift is some(uplift) and net_rise >= least_relief {
-    (:range, collision_of(world, piece.plate, uplift.against))
+    (:range, collision_of(world, piece.plate, uplift.hardest.against))
   } else if trench is some(sinking) and net_rise <= -least_relief {
     (:trench, collision_of(world, piece.plate, sinking.under))
   } else {
@@ -83,7 +84,7 @@ fn collision_of(world: Drift, plate: Int, other: Int) -> Int {
 // The plate that pushed this cell up hardest, or that it's sinking under.
 pub spec fn other_plate(world: Drift, cell: Int, kind: FeatureKind) -> Int? {
   match kind {
-    :range => world.surface[cell].crust.uplift?.against
+    :range => world.surface[cell].crust.uplift?.hardest.against
     :trench => trench_at(world, cell)?.under
   }
 }

@@ -39,8 +39,8 @@ fn origin_at(world: Drift, cell: Int, kind: FeatureKind) -> Origin {
   piece = world.surface[cell]
   (time, edge) = match kind {
     :range => {
-      uplift = piece.crust.uplift else panic("a range has been raised")
-      (world.time - uplift.time, uplift.edge)
+      push = piece.crust.uplift?.hardest else panic("a range has been raised")
+      (world.time - push.time, push.edge)
     }
     :trench => (0, trench_at(world, cell)?.edge else panic("a trench is sinking"))
   }
@@ -54,7 +54,7 @@ pub spec fn is_time_of(world: Drift, cell: Int, kind: FeatureKind, time: Int) ->
   match kind {
     :range => world.surface.get(cell) is some(piece)
       and piece.crust.uplift is some(uplift)
-      and time == world.time - uplift.time
+      and time == world.time - uplift.hardest.time
     :trench => time == 0
   }
 }

@@ -2,7 +2,7 @@ import ../geology/mountains
 import ../geology/worlds { DrawnWorld }
 import ../sphere/place { Vector, km_between, on_globe, point_at }
 
-data Push { step: Int, height: F64, from: Vector }
+data SeenPush { step: Int, height: F64, from: Vector }
 
 // Plate 0 stands still, so its crust stays on one cell, and no place of its own is carried.
 fn with_still_plate(drawn: DrawnWorld) -> Drift {
@@ -15,7 +15,7 @@ test "a range's origin is the hardest of all the pushes on its cell, allowing fo
   var times = Set<Int>()
   for seed in 1..=6 {
     var world = with_still_plate(DrawnWorld { resolution: 14, plate_count: 12, seed })
-    var pushes = List<List<Push>>.filled(world.grid.size(), [])
+    var pushes = List<List<SeenPush>>.filled(world.grid.size(), [])
     for step in 1..=40 {
       world.step()
       for cell, piece in world.surface {
@@ -25,7 +25,7 @@ test "a range's origin is the hardest of all the pushes on its cell, allowing fo
           push = mountains.push_at(world.surface, margin, 2, 0) else continue
           edge = margin.contact.edge
           from = on_globe(world.grid.centers[edge.inside] + world.grid.centers[edge.outside])
-          pushes[cell].push(Push { step, height: push.height, from })
+          pushes[cell].push(SeenPush { step, height: push.height, from })
         }
       }
     }

@@ -1,5 +1,5 @@
 import math
-import ../geology/crust { Crust, CrustKind, push_of }
+import ../geology/crust { Crust, CrustKind, uplift_of }
 import ../geology/worlds { DrawnWorld }
 import ../sphere/place { point_at }
 
@@ -42,7 +42,7 @@ test "a continent that's raised 4,000 m stands about 3,600 m higher" {
   texture = Texture.new(edit rng)
   still = plates.turning_about(point_at(90.0, 0.0), 0.0)
   plain = Crust { kind: :continent, formed: -100 }
-  [low, high] = [plain, Crust { ..plain, uplift: push_of(4000.0, 1) }].map(crust => {
+  [low, high] = [plain, Crust { ..plain, uplift: uplift_of(4000.0) }].map(crust => {
     world = worlds.lone_plate(16, still, _ => crust)
     F64(heights(world, texture).sum()) / F64(world.grid.size())
   }) else panic("two")
@@ -69,11 +69,7 @@ test "any crust shows nine tenths of its rise, in peaks and passes, and only whe
   })
 
   lifted = List.filled_by(plain.size, cell => {
-    if is_north[cell] {
-      Crust { ..plain[cell], uplift: push_of(F64(rise), 1) }
-    } else {
-      plain[cell]
-    }
+    if is_north[cell] { Crust { ..plain[cell], uplift: uplift_of(F64(rise)) } } else { plain[cell] }
   })
 
   low = heights(worlds.restarted(world, world.plates, plain), texture)
