@@ -123,14 +123,21 @@ pub fn Drift.step(edit self) {
     }
   }
 
+  // The plates move, and where their sheets overlap, all but one sinks.
   @sink_overrun_floor()
   settled = crust.settle(@grid.size(), @lay_sheets())
   @time += step_length
+
+  // What's left on top is the new surface, which has new boundaries, and gaps to fill.
   gaps.resurface(@grid, edit @surface, settled.top, @plates.size, @margins)
   @survey()
   @make_new_floor(settled.top)
+
+  // Old ranges wear down before the collisions add to them.
+  @erode()
   @raise_mountains()
-  erode(edit @sheets)
+
+  // The sheets carry all that on to the next step.
   store(edit @sheets, @surface, settled.sunk)
 }
 
@@ -187,34 +194,38 @@ fn Drift.survey(edit self) {
   @margins = Margins.new(@grid, owners, stretches)
 }
 
+// All erosion happens here. The surface has its own copy of the crust that it shows, so a range is
+// worn once there and once on its sheet, and the two still agree.
+fn Drift.erode(edit self) {
+  claim every cell, piece in @surface { piece.is_like((old @surface)[cell]) }
+  claim every plate in 0..@sheets.size {
+    every home: Int {
+      if (old @sheets)[plate].get(home) is some(before) {
+        @sheets[plate].get(home) is some(now) and now.is_like(before)
+      } else {
+        not @sheets[plate].has(home)
+      }
+    }
+  }
+
+  for edit piece in @surface { mountains.wear_down(edit piece.crust.uplift) }
+  for edit carried in @sheets {
+    for _, edit held in carried { mountains.wear_down(edit held.uplift) }
+  }
+}
+
 fn Drift.raise_mountains(edit self) {
   claim every cell, piece in @surface { piece.is_like((old @surface)[cell]) }
 
   for cell in 0..@surface.size {
-    @surface[cell].crust.uplift = mountains.after_step(@surface[cell].crust.uplift, @push_on(cell))
+    push = @push_on(cell) else continue
+    @surface[cell].crust.uplift = mountains.after_push(@surface[cell].crust.uplift, push)
   }
 }
 
 // Returns the push that a cell gets in the latest step.
 pub fn Drift.push_on(self, cell: Int) -> Push? {
   mountains.push_at(@surface, try @margins.at(cell), step_length, @time)
-}
-
-// This is for the crust that covers no cell's center. `store` then replaces the rest.
-fn erode(edit sheets: [Sheet]) {
-  claim every plate in 0..sheets.size {
-    every home: Int {
-      if (old sheets)[plate].get(home) is some(before) {
-        sheets[plate].get(home) is some(now) and now.is_like(before)
-      } else {
-        not sheets[plate].has(home)
-      }
-    }
-  }
-
-  for edit carried in sheets {
-    for _, edit held in carried { held.uplift = mountains.after_step(held.uplift, none) }
-  }
 }
 
 // Brings the sheets up to date. Crust that sank in one cell and is on top in the next is kept.

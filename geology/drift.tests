@@ -116,7 +116,7 @@ test "a plate carries on what stayed on top, and what met no cell or continent" 
   for _ in 0..12 {
     var expected = copy world.sheets
     for edit carried in expected {
-      for _, edit held in carried { held.uplift = mountains.after_step(held.uplift, none) }
+      for _, edit held in carried { mountains.wear_down(edit held.uplift) }
     }
 
     for (plate, home) in world.overrun_floor() { _ = expected[plate].swap_remove(home) }
@@ -249,6 +249,24 @@ test "all the crust that a plate carries wears down, unless a collision pushes i
         if now.formed == world.time or pushed.has((plate, home)) { continue }
         height = (try before[plate].get(home)).uplift?.height else 0.0
         expect (now.uplift?.height else 0.0).is_near(0.97 * height, 1e-9)
+      }
+    }
+  }
+}
+
+test "a range that's pushed wears down once, and before the push is added" (drawn: DrawnWorld) {
+  var world = drawn.start()
+  for _ in 0..12 {
+    before = copy world.sheets
+    world.step()
+    for cell, piece in world.surface {
+      (home, push) = (piece.home else continue, world.push_on(cell) else continue)
+      worn = 0.97 * (before[piece.plate].get(home)?.uplift?.height else 0.0)
+      if piece.crust.formed < world.time {
+        expect (try piece.crust.uplift).height.is_near(
+          worn + push.height * (1.0 - worn / 8500.0),
+          1e-9,
+        )
       }
     }
   }

@@ -39,15 +39,21 @@ pub fn push_at(surface: [Piece], margin: Margin, step_length: Int, time: Int) ->
   Push { height, against: other.plate, time, edge: contact.edge }
 }
 
-// Returns a cell's uplift after one more step of erosion, and perhaps a push.
-pub fn after_step(uplift: Uplift?, push: Push?) -> Uplift? {
-  var next = uplift else return push.map(first => Uplift { height: first.height, hardest: first })
-  next.height *= kept_each_step
-  next.hardest.height *= kept_each_step
-  added = push else return next
-  next.height += added.height * (1.0 - next.height / greatest_uplift)
-  if added.height > next.hardest.height { next.hardest = added }
-  next
+// Takes one step's erosion off a range, if there is one.
+pub fn wear_down(edit uplift: Uplift?) {
+  if edit uplift is some(range) {
+    range.height *= kept_each_step
+    range.hardest.height *= kept_each_step
+  }
+}
+
+// Returns a cell's uplift once it has had this push too.
+pub fn after_push(uplift: Uplift?, push: Push) -> Uplift {
+  before = uplift else return Uplift { height: push.height, hardest: push }
+  Uplift {
+    height: before.height + push.height * (1.0 - before.height / greatest_uplift),
+    hardest: if push.height > before.hardest.height { push } else { before.hardest },
+  }
 }
 
 // Falls smoothly from 1 at an offset of 0, through about a third at `width`.

@@ -20,6 +20,13 @@ test "two continents both crumple" {
   expect uplift_at(world, -14.0, -90.0) > 2000.0 and uplift_at(world, -19.0, -90.0) > 2000.0
 }
 
+// Returns a cell's uplift after one more step of erosion, and perhaps a push.
+fn after_step(uplift: Uplift?, push: Push?) -> Uplift? {
+  var worn = uplift
+  wear_down(edit worn)
+  after_push(worn, push else return worn)
+}
+
 test "a nudge from another plate doesn't take the credit for a range, but a harder push does" {
   range = Uplift { height: 4000.0, hardest: push_of(500.0, 1) }
   expect after_step(range, push_of(20.0, 2))?.hardest.against == 1
