@@ -45,10 +45,8 @@ pub fn Drift.new(
 
   var sheets = sheet.with_room_for(owners, all_plates.size)
   store(edit sheets, surface, [])
-  stretches = boundaries.survey(grid, all_plates, owners)
   var first_history = History.new()
-  first_history.record(0, stretches)
-  first_margins = Margins.new(grid, owners, stretches)
+  first_margins = survey(grid, all_plates, surface, 0, edit first_history)
   Drift {
     grid: Frozen.of(grid),
     plates: all_plates,
@@ -130,7 +128,7 @@ pub fn Drift.step(edit self) {
 
   // What's left on top is the new surface, which has new boundaries, and gaps to fill.
   gaps.resurface(@grid, edit @surface, settled.top, @plates.size, @margins)
-  @survey()
+  @margins = survey(@grid, @plates, @surface, @time, edit @history)
   @make_new_floor(settled.top)
 
   // Old ranges wear down before the collisions add to them.
@@ -187,11 +185,19 @@ fn Drift.make_new_floor(edit self, top: [Piece?]) {
   }
 }
 
-fn Drift.survey(edit self) {
-  owners = @surface.map(piece => Int(piece.plate))
-  stretches = boundaries.survey(@grid, @plates, owners)
-  @history.record(@time, stretches)
-  @margins = Margins.new(@grid, owners, stretches)
+// Finds the surface's boundaries, records them as seen at `time`, and returns the margins beside
+// them.
+fn survey(
+  grid: Grid,
+  all_plates: [Plate],
+  surface: [Piece],
+  time: Int,
+  edit past: History,
+) -> Margins {
+  owners = surface.map(piece => Int(piece.plate))
+  stretches = boundaries.survey(grid, all_plates, owners)
+  past.record(time, stretches)
+  Margins.new(grid, owners, stretches)
 }
 
 // All erosion happens here. The surface has its own copy of the crust that it shows, so a range is
