@@ -11,7 +11,8 @@ import ./sheet { Sheet }
 // Only floor that starts within `km` of `center` can meet this plate's continent.
 data Threat { plate: Int, center: Vector, km: F64 }
 
-// Cells that aren't neighbors are at least this far apart, divided by the resolution.
+// On a grid of resolution n, no side of any cell is shorter than this many km divided by n. Two
+// cells that aren't neighbors have at least the length of one side between them.
 const least_side_km = 2600.0
 
 // Returns the plate and the home of all floor that passes under a continent between these times.
@@ -31,7 +32,8 @@ pub fn find(
   fastest = all_plates.map(plate => plate.speed()).max() else panic("there's a plate")
   reach_km = 2.0 * fastest * F64(end - start) + grid.spacing_km()
 
-  // Zones are so large that crust only meets crust from its own zone or the next.
+  // Zones are the cells of a grid so coarse that each side is at least `reach_km` long. So crust
+  // only meets crust from its own zone or the next.
   zones = Grid.new(max((least_side_km / reach_km).to_int_clamped(), 1))
   threats = threats_by_zone(zones, grid, sheets, before, reach_km)
   var found = Set<(Int, Int)>()

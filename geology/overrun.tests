@@ -1,5 +1,5 @@
 import random
-import ../sphere/place { point_at, random_point }
+import ../sphere/place { on_globe, point_at, random_point }
 import ./crust { Crust }
 
 test "floor is only overrun by a continent that's in its way" {
@@ -49,4 +49,17 @@ test "searching by zones finds what trying every pair of plates does" (seed: Int
   }
 
   expect find(grid, sheets, all_plates, times[0], times[1]) == expected
+}
+
+test "no side of a cell is shorter than least_side_km divided by the resolution" {
+  resolution = each(1, 2, 5, 12, 48)
+  grid = Grid.new(resolution)
+  for cell, center in grid.centers {
+    // A cell's corner is as far from its center as from two neighbors' centers.
+    ring = grid.neighbors(cell).map(other => grid.centers[other] - center)
+    corners = List.filled_by(ring.size, at => on_globe(ring[at].cross(ring[(at + 1) % ring.size])))
+    for at, corner in corners {
+      expect km_between(corner, corners[(at + 1) % ring.size]) >= least_side_km / F64(resolution)
+    }
+  }
 }
