@@ -8,12 +8,8 @@ import ./history { History }
 import ./margins { Margins }
 import ./mountains
 import ./overrun
-import ./plates { Plate }
+import ./plates { Plate, step_length }
 import ./sheet { Sheet }
-
-// In millions of years. A step is as long at every resolution, so a finer grid tells the same
-// story.
-pub const step_length = 2
 
 pub type Drift {
   pub readonly grid: Frozen<Grid>,
@@ -231,7 +227,7 @@ fn Drift.raise_mountains(edit self) {
 
 // Returns the push that a cell gets in the latest step.
 pub fn Drift.push_on(self, cell: Int) -> Push? {
-  mountains.push_at(@surface, try @margins.at(cell), step_length, @time)
+  mountains.push_at(@surface, try @margins.at(cell), @time)
 }
 
 // Brings the sheets up to date. Crust that sank in one cell and is on top in the next is kept.

@@ -3,6 +3,7 @@
 
 import ./crust { Piece, Push, Uplift }
 import ./margins { Margin }
+import ./plates { step_length }
 
 // How a collision shapes the crust on one side. The crest is `crest_km` from the boundary, and
 // rises by `rise` meters for each km that the plates close.
@@ -15,8 +16,9 @@ table Belt   | crest_km: F64 | width_km: F64 | rise: F64 {
 // In meters. Rock flows under its own weight, so a range grows more slowly as it nears this height.
 const greatest_uplift = 8500.0
 
-// The share of a range that's left after a step's erosion. It halves in about 45 million years.
-const kept_each_step = 0.97
+// The share of a range that's left after a step's erosion. It keeps 97% every two million years, so
+// it halves in about 45.
+const kept_each_step = F64(0.97).pow(F64(step_length) / 2.0)
 
 // Returns none for ocean floor that sinks, since that makes a trench instead.
 fn belt_on(side: Piece, other: Piece) -> Belt? {
@@ -27,9 +29,8 @@ fn belt_on(side: Piece, other: Piece) -> Belt? {
   }
 }
 
-// Returns what a cell with this margin gains in a step of this many million years, which ends at
-// `time`.
-pub fn push_at(surface: [Piece], margin: Margin, step_length: Int, time: Int) -> Push? {
+// Returns the push that a cell with this margin gets in the step that ends at `time`.
+pub fn push_at(surface: [Piece], margin: Margin, time: Int) -> Push? {
   contact = margin.contact
   if contact.meeting.motion != :colliding { return none }
   other = surface[contact.edge.outside]

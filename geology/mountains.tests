@@ -1,7 +1,6 @@
 import ../sphere/place { point_at }
 import ./crust { Crust, push_of, uplift_of }
 import ./drift { Drift }
-import ./plates
 import ./worlds
 
 fn uplift_at(world: Drift, latitude: F64, longitude: F64) -> F64 {
@@ -48,7 +47,7 @@ test "a range levels off while it's pushed, and wears away afterward" {
 
 test "a range halves in about 45 million years" {
   var uplift: Uplift? = uplift_of(4000.0)
-  for _ in 0..44 / drift.step_length { uplift = after_step(uplift, none) }
+  for _ in 0..44 / step_length { uplift = after_step(uplift, none) }
   expect (try after_step(uplift, none)).height < 2000.0 < (try uplift).height
 }
 

@@ -8,6 +8,10 @@ import ../sphere/noise { Noise }
 import ../sphere/place { Place, Vector, place_of, radius_km, random_point }
 import ../sphere/regions
 
+// The plates move in steps of this many million years. A step is as long at every resolution, so a
+// finer grid tells the same story.
+pub const step_length = 2
+
 // A plate turns steadily about its own axis. `spin` points along that axis, and its length is in
 // radians per million years.
 pub type Plate { spin: Vector }

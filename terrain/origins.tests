@@ -22,7 +22,7 @@ test "a range's origin is the hardest of all the pushes on its cell, allowing fo
         if piece.plate != 0 or piece.home is none {
           pushes[cell].clear()
         } else if world.margins.at(cell) is some(margin) {
-          push = mountains.push_at(world.surface, margin, 2, 0) else continue
+          push = mountains.push_at(world.surface, margin, 0) else continue
           edge = margin.contact.edge
           from = on_globe(world.grid.centers[edge.inside] + world.grid.centers[edge.outside])
           pushes[cell].push(SeenPush { step, height: push.height, from })
