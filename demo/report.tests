@@ -1,3 +1,6 @@
+import random
+import tectonics { Settings }
+
 test "a peak's line says whether its range is rising and when it was pushed, if it's in one" {
   var rng = random.new(2)
   planet =
