@@ -39,11 +39,12 @@ pub fn Picture.paint_over<E>(edit self, color_at: fn(Place) -> Color? fails E) f
   }
 }
 
-fn middle_of(pixel: Int, height: Size) -> Place {
+// Returns the place at the middle of the pixel with this position in `pixels`.
+fn middle_of(at: Int, height: Size) -> Place {
   (width, degrees) = (2 * height, 180.0 / F64(height))
   Place {
-    latitude: (F64(pixel / width) + 0.5) * degrees - 90.0,
-    longitude: (F64(pixel % width) + 0.5) * degrees - 180.0,
+    latitude: (F64(at / width) + 0.5) * degrees - 90.0,
+    longitude: (F64(at % width) + 0.5) * degrees - 180.0,
   }
 }
 
