@@ -128,7 +128,7 @@ pub fn Drift.step(edit self) {
   @make_new_floor(settled.top)
 
   // Old ranges wear down before the collisions add to them.
-  @erode()
+  erode(edit @surface, edit @sheets)
   @raise_mountains()
 
   // The sheets carry all that on to the next step.
@@ -198,20 +198,20 @@ fn survey(
 
 // All erosion happens here. The surface has its own copy of the crust that it shows, so a range is
 // worn once there and once on its sheet, and the two still agree.
-fn Drift.erode(edit self) {
-  claim every cell, piece in @surface { piece.is_like((old @surface)[cell]) }
-  claim every plate in 0..@sheets.size {
+fn erode(edit surface: [Piece], edit sheets: [Sheet]) {
+  claim every cell, piece in surface { piece.is_like((old surface)[cell]) }
+  claim every plate in 0..sheets.size {
     every home: Int {
-      if (old @sheets)[plate].get(home) is some(before) {
-        @sheets[plate].get(home) is some(now) and now.is_like(before)
+      if (old sheets)[plate].get(home) is some(before) {
+        sheets[plate].get(home) is some(now) and now.is_like(before)
       } else {
-        not @sheets[plate].has(home)
+        not sheets[plate].has(home)
       }
     }
   }
 
-  for edit piece in @surface { mountains.wear_down(edit piece.crust.uplift) }
-  for edit carried in @sheets {
+  for edit piece in surface { mountains.wear_down(edit piece.crust.uplift) }
+  for edit carried in sheets {
     for _, edit held in carried { mountains.wear_down(edit held.uplift) }
   }
 }
