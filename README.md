@@ -1,11 +1,20 @@
 # tectonics
-Builds whole-globe terrain by moving rigid plates over a sphere of cells. Mountains rise where the plates collide, and new floor forms where they part. You get heights, crust ages and coastlines, with the boundary that caused each range or trench, ready to sample at any latitude and longitude. Any planet can also give you its lakes and rivers, and you can divert a river.
+This Stet package makes the terrain of a whole planet, for people who build worlds or test maps. It moves rigid plates over a globe of cells, so mountains rise where the plates collide, and new ocean floor forms where they part.
 
-Add it to a program with `stet add PATH_TO_THIS_FOLDER local/tectonics`, and then:
+You choose a resolution, a number of plates, a share of land and a seed. You get back heights, crust ages and coastlines that you can sample at any latitude and longitude, with the collision that caused each range or trench. A planet can also give you its lakes and rivers, and you can divert a river.
+
+## Make and sample a planet
+Start a program, and add this package to it:
+
+    stet new globe tool empty
+    cd globe
+    stet add PATH_TO_THIS_FOLDER local/tectonics
+
+Put this in src/main.stet:
 
 ```stet
 import random
-import local/tectonics { Place, Settings }
+import local/tectonics { Settings }
 
 fn main() {
   var rng = random.new(1)
@@ -13,48 +22,38 @@ fn main() {
   planet = tectonics.generate(settings, edit rng)
 
   cell = planet.sample(-65.3, -158.0)
-  Console.print("{cell.height} m high, and {cell.age} million years old")
+  Console.print("This place is {cell.height} m high, on plate {cell.plate}.")
   if cell.feature is some(number) {
     feature = planet.features[number]
-    cause = planet.boundaries[feature.boundary]
-    Console.print("It's in a {feature.kind.name}, where plates {cause.plates} collided")
-    if feature.is_rising { Console.print("It's still rising") }
+    (plate, other) = planet.boundaries[feature.boundary].plates
+    Console.print("It's in a {feature.kind.name}, where plates {plate} and {other} collided.")
+    if feature.is_rising { Console.print("The range is still rising.") }
   }
 
   if planet.origin_at(-65.3, -158.0) is some(origin) {
-    Place { latitude, longitude } = origin.place
-    Console.print("It was made {origin.time} million years ago, from {latitude}, {longitude}")
+    Console.print("It was pushed hardest {origin.time} million years ago.")
   }
 }
 ```
 
-To see a planet, build the demo. It prints the highest and deepest cells, with whether the highest is still rising and when it was pushed hardest, and then the longest river and the lake with most cells. It saves relief.bmp, ages.bmp and plates.bmp in the current folder. The first has the lakes, and the rivers that drain at least `--river-area` km², which is 100,000 unless you give it. On the last, colliding boundaries are red, parting ones blue and sliding ones green. It refuses a bad option before it makes anything.
+Then `stet run` takes a few seconds, and prints:
 
-    stet build demo/main.stet -o tmp/demo
-    tmp/demo --seed 2 --plates 12 --land 0.3
+```text
+This place is 7672 m high, on plate 0.
+It's in a range, where plates 0 and 8 collided.
+The range is still rising.
+It was pushed hardest 22 million years ago.
+```
 
-Its memory is the planet's, and twice the size of one map's file. With `--rows 4000`, each file is 128 MB and the run takes about 280 MB. `slow/large-maps.sh` measures that.
+The same settings and seed always give the same planet, so you can keep those in place of it. Every planet is the size of the Earth. Angles are in degrees, heights are in meters, and times are in millions of years.
 
-## What you get
-| A planet's | Is |
+| Setting | What it chooses |
 |-|-|
-| `cells` | Each cell's `center`, `plate`, `crust` (ocean or continent), `age`, `height`, `feature` and `is_land()`. `neighbors(cell)` lists those around one. |
-| `sample(latitude, longitude)` | The cell at a place, which is land exactly when the coastlines put that place on land. `cell_at` gives its number instead. |
-| `height_at(latitude, longitude)` | A height that slopes evenly between the three cells around a place, for drawing. The place is land if that's above 0, and otherwise it's sea. |
-| `coastlines` | Closed lines where `height_at` is 0, with the land on their left. |
-| `features` | The ranges and trenches, each with its `cells` and the `boundary` that caused it. A range `is_rising` if that boundary pushed any of its cells in the latest step. An active boundary doesn't tell you that, since the same plates may now collide somewhere else. |
-| `origin_at(latitude, longitude)` | When and where a cell of a range or a trench was made, or none for any other cell. A range's cell has the `time` of its hardest push, in millions of years ago, and the `place` on the boundary that it came from. That place has moved with the cell's plate, so it's still beside the range. A trench's time is 0, and its place is on its present boundary. `origin_of(cell)` takes a cell's number instead, such as one of a feature's `cells`. |
-| `boundaries` | Where two `plates` meet with one `motion`: colliding, parting or sliding. A range outlasts its collision, so past boundaries are listed too. `is_active()` tells them apart, and `lines` says where each last ran, which may be far from an old range that it raised. Draw a range's cause at its cells' origins. |
-| `drainage()` | Where its water goes. See Rivers and lakes, below. |
-| `plates` | Each plate's `pole()`, and its `speed()` in km per million years. |
+| `resolution` | The globe has 10 × resolution² + 2 cells. It can be from 1 to 20,724, though memory runs out long before that. |
+| `plate_count` | There can be from one plate to one for each cell. |
+| `land_share` | This share of the cells, from 0 to 1, will be land. Their number is rounded to the nearest, with a half rounded up. Cells differ a little in area. |
 
-A place's cell is the nearest of those three that's land or sea as the place is, and a tie goes to the lower number. That's the nearest of all, except beside a coast, where it may even be across a plate boundary. `sample`, `cell_at`, `origin_at` and a drainage's `flow_at` all use that cell.
-
-Angles are in degrees, heights in meters and times in millions of years. `generate` fails with `InvalidSettings` if a setting is out of range. Longitudes wrap around, and sampling fails with `InvalidPlace` for a latitude beyond a pole or a number that isn't finite. `neighbors`, `origin_of`, `plate_of`, `flow_of` and `river_of` fail with `InvalidCell` for a number that isn't a cell's, and its `cell` is that number. `cells` is a plain list, so use `cells.get(number)` for a number that may be wrong.
-
-`generate` takes 40 steps of two million years, unless you pass `steps`. To watch them, make a `Simulation.new(settings, edit rng)`, and call its `step()`, `plate_of(cell)` and `planet()`.
-
-The globe has 10 × resolution² + 2 cells. The same random numbers give much the same planet at each resolution, so you can choose one at a low resolution and then make it at a high one.
+These are the costs with 12 plates. At resolution 96, a thousand plates take 6 s, and one for each cell takes 13 s and 600 MB.
 
 | Resolution | Cells | Apart | Time on one core | Memory |
 |-:|-:|-:|-:|-:|
@@ -62,12 +61,51 @@ The globe has 10 × resolution² + 2 cells. The same random numbers give much th
 | 256 | 655,362 | 30 km | 18 s | 300 MB |
 | 512 | 2,621,442 | 15 km | 88 s | 1.1 GB |
 
-Those are for 12 plates. At resolution 96, a thousand plates take 6 s, and one for each cell takes 13 s and 600 MB.
+With a dozen plates or so, a seed gives much the same planet at each resolution, so you can choose one at a low resolution and then make it at a high one. Read [Known limits](#known-limits) before you settle on one.
 
-**A narrow continent doesn't stop another.** Plates close by up to 200 km in a step, and much of a continent can pass under a narrower strip of another and come up behind it. Head on at 9 cm a year, at resolution 256, about 80% gets past a strip 60 km wide, a third past 120 km and 1% past 240 km. A coarser grid lets more past, and two ocean floors do much the same. NOTES.md has the rule.
+`generate` takes 40 steps of two million years, unless you pass `steps`. To watch them, make a `Simulation.new(settings, edit rng)`, and call its `step()`, `plate_of(cell)` and `planet()`.
+
+## See a planet
+The demo makes a planet and draws it. Run these in this package's folder:
+
+    stet build demo/main.stet -o tmp/demo
+    tmp/demo --seed 2 --plates 12 --land 0.3
+
+It saves three maps in the current folder.
+- relief.bmp shows the heights, the lakes, and the rivers that drain at least `--river-area` km², which is 100,000 unless you give it.
+- ages.bmp shows the age of the ocean floor.
+- plates.bmp shows the plates. Colliding boundaries are red, parting ones are blue and sliding ones are green.
+
+It also prints the highest and deepest cells, the longest river and the lake with most cells. If the highest cell is in a range, it says whether that's still rising, and when the cell was pushed hardest.
+
+`--help` lists its options, and it refuses a bad one before it makes anything. It needs the planet's memory, and twice the size of one map's file. With `--rows 4000`, each file is 128 MB and the run takes about 280 MB.
+
+## What a planet has
+| Name | What it gives you |
+|-|-|
+| `sample(latitude, longitude)` | This is the cell at a place. It's land exactly when the coastlines put that place on land. `cell_at` gives the cell's number instead. |
+| `height_at(latitude, longitude)` | This height slopes evenly between the three cells around a place, which suits drawing. The place is land if it's above 0, and otherwise it's sea. |
+| `cells` | Each cell has a `center`, `plate`, `crust` (ocean or continent), `age`, `height`, `feature` and `is_land()`. Its height is in whole meters, and is never 0. `neighbors(cell)` lists the cells around one. |
+| `coastlines` | These closed lines run where `height_at` is 0, with the land on their left. |
+| `features` | These are the ranges and trenches. Each has its `cells` and the `boundary` that caused it. A range `is_rising` if that boundary pushed any of its cells in the latest step. |
+| `origin_at(latitude, longitude)` | This says when and where a cell of a range or a trench was made, and is none for any other cell. `origin_of(cell)` takes a cell's number instead, such as one of a feature's `cells`. |
+| `boundaries` | Each is where two `plates` meet with one `motion`: colliding, parting or sliding. Its `lines` say where it last ran. |
+| `plates` | Each plate has a `pole()`, and a `speed()` in km per million years. |
+| `drainage()` | This works out its [rivers and lakes](#rivers-and-lakes). |
+
+**A place's cell** is the nearest of the three around it that's land or sea as the place is, and a tie goes to the lower number. That's the nearest of all, except beside a coast, where it may even be across a plate boundary. `sample`, `cell_at`, `origin_at` and a drainage's `flow_at` all use that cell.
+
+**A range outlasts its collision,** so past boundaries are listed too, and `is_active()` tells them apart. The same plates may have since collided somewhere else. So an active boundary doesn't mean that its range is rising, and its lines may be far from that range. Draw a range's cause at its cells' origins.
+
+**An origin** has a `time` and a `place`. For a range's cell, those are the time of its hardest push, in millions of years ago, and the place on the boundary that the push came from. That place has moved with the cell's plate, so it's still beside the range. A trench's time is 0, and its place is on its present boundary.
+
+**Bad input** gives you an error that you can catch.
+- `generate` fails with `InvalidSettings` if a setting is out of range.
+- Sampling fails with `InvalidPlace` for a latitude beyond a pole, or a number that isn't finite. Longitudes wrap around.
+- `neighbors`, `origin_of`, `plate_of`, `flow_of` and `river_of` fail with `InvalidCell` for a number that isn't a cell's, and the error's `cell` is that number. `cells` is a plain list, so use `cells.get(number)` for a number that may be wrong.
 
 ## Rivers and lakes
-Following the slope would end in a pit. So each pit fills until it overflows, and all water gets to the sea. The planet's heights and coastlines stay as they are.
+A planet's `drainage()` says where its water goes. Water that only followed the slope would end in a pit, so each pit fills until it overflows, and all water gets to the sea. The planet's heights and coastlines stay as they are.
 
 ```stet
 import random
@@ -97,18 +135,29 @@ fn main() {
 }
 ```
 
-| A drainage's | Is |
+It prints:
+
+```text
+260118 km² drain through here
+It's in a lake at 1060 m, which is up to 361 m deep
+This river runs for 1305 km
+It joins river 0
+```
+
+| A drainage's | What it gives you |
 |-|-|
-| `flow_at(latitude, longitude)` | What water does on a land cell, or none for the sea and its stand-in. Its `level` is the least height that water must rise to, to get from there to the sea. It also has its `lake`, the neighbor that it `drains_to`, a `catchment` of how many cells drain through it, itself included, and the `mouth`, which is the last land cell that its water passes. `flow_of(cell)` takes a cell's number instead. |
-| `lakes` | The connected groups of cells whose level is above their height. Each has its `cells`, `level`, greatest `depth` and one `outlet`. Its cells are still land. An inland sea is sea, and not a lake. |
-| `mouths` | The cells that drain straight to the sea or its stand-in. |
-| `stand_in` | The lowest cell, if the planet has no sea. |
-| `area_of(catchment)` | That many cells in km², with each as an equal share of the globe. |
-| `rivers(least_area)` | The rivers made by the cells whose catchments have at least that area, even in a lake. `all` lists them by falling catchment, and `river_of(cell)` looks up a cell's. |
+| `flow_at(latitude, longitude)` | This says what water does on a land cell, and is none for the sea and its stand-in. `flow_of(cell)` takes a cell's number instead. |
+| `lakes` | A lake is a connected group of cells whose level is above their height. It has its `cells`, `level`, greatest `depth` and one `outlet`. Its cells are still land. An inland sea is sea, and not a lake. |
+| `mouths` | These cells drain straight to the sea or its stand-in. |
+| `stand_in` | If the planet has no sea, the lowest cell stands in for it. |
+| `area_of(catchment)` | This is the area of that many cells in km², with each as an equal share of the globe. |
+| `rivers(least_area)` | These rivers are made of the cells whose catchments have at least that area, even in a lake. `all` lists them by falling catchment, and `river_of(cell)` looks up a cell's. |
+
+A flow's `level` is the least height that water must rise to, to get from there to the sea. It also has its `lake`, the neighbor that it `drains_to`, a `catchment` of how many cells drain through it, itself included, and the `mouth`, which is the last land cell that its water passes.
 
 Where rivers meet, the one with the greatest catchment goes on, and each other `joins` it. A river has its `cells` from the source down, its last cell's `catchment`, a `line` and that line's `length` in km. The line goes through its cells' centers and ends on the coastline, or at the next cell's center if it joins a river or reaches the stand-in. NOTES.md has the rules for flat ground and ties.
 
-`flow_at` refuses a place as sampling does, and `rivers` fails with `InvalidArea` if the area is negative or isn't finite. `tectonics.check_river_area(least_area)` fails in the same way, with no need for a planet. Each call of `drainage()` works it out afresh, so keep the result. With its rivers, that takes at most about 3% of the time that making the planet does.
+`flow_at` refuses a place as sampling does, and `rivers` fails with `InvalidArea` if the area is negative or isn't finite. `tectonics.check_river_area(least_area)` fails in the same way, with no need for a planet. Drainage is only worked out when you call `drainage()`, and each call does that afresh, so keep the result. With its rivers, that takes at most about 3% of the time that making the planet does.
 
 ## Diverting a river
 A `Diversion` is a land `cell` and the neighbor that it `drains_to`, which may be land or sea. The planet's `cell_at` and `neighbors` give you their numbers. `diverted` takes a list of them and returns a new drainage, whose catchments, mouths and rivers follow the new courses. Levels, lakes and the drainage that you started from stay as they are.
@@ -134,6 +183,13 @@ fn main() {
 }
 ```
 
+It prints:
+
+```text
+792 cells drain by a river of 3207 km
+796 cells drain by a river of 3227 km
+```
+
 A list takes effect all at once, in any order, so you can turn a stream around on level ground by listing all of its cells. You can divert the new drainage again, and it keeps its earlier diversions at the cells that you don't list. Each call goes over the whole globe, and takes at most about 1% of the time that making the planet does, even with every land cell.
 
 If a diversion can't be made, the whole list is refused with an `InvalidDiversion`. That has the `cell` and `drains_to` of one that's at fault, and a `reason`:
@@ -147,6 +203,9 @@ If a diversion can't be made, the whole list is refused with an `InvalidDiversio
 | `:leaves_lake` | The cell is in a lake, and the neighbor is neither in that lake nor its outlet. |
 | `:repeated` | The list has the cell twice, even with the same neighbor. |
 | `:circle` | With the whole list in place, the cell's water would come back to it. |
+
+## Known limits
+**A narrow continent doesn't stop another.** Plates close by up to 200 km in a step, and much of a continent can pass under a narrower strip of another and come up behind it. Head on at 9 cm a year, at resolution 256, about 80% gets past a strip 60 km wide, a third past 120 km and 1% past 240 km. A coarser grid lets more past, and two ocean floors do much the same. NOTES.md has the rule.
 
 ## What's proved
 All of these rules share two limits.
