@@ -17,7 +17,7 @@
 - Every planet is the size of the Earth. The resolution can be up to 20,724, so that cells can be numbered in 32 bits, though memory runs out long before that.
 - Each plate keeps its axis and its speed, of 1.5 to 5 cm a year. It may be cut in pieces or sink altogether, and it keeps its number even with no cells. A tiny plate may fall between the cells for a while, and then show again.
 - Where like meets like, the plate with the lower number keeps the cell. Of two ocean floors, the other sinks in a trench. Two continents make no trench, and both crumple.
-- Where like meets like, the loser only sinks where it's under the winner, on a cell's center, at the end of a step. What gets past comes up again, unless it loses to the crust behind too. Plates close by up to 200 km in a step, so much or nearly all of the loser gets past a strip that's narrower than their step, or than a cell. Of a continent that goes head on under a strip of another at 9 cm a year, at resolution 256, about 80% comes up behind a strip of 60 km, a third behind 120 km and 1% behind 240 km. A strip that's two cells wider than the step still lets up to about 4% past. Two floors do much the same.
+- Where like meets like, the loser only sinks where it's under the winner, on a cell's center, at the end of a step. What gets past comes up again, unless it loses to the crust behind too.
 - A boundary is sliding if the plates pass within 20 degrees of parallel to it. Its direction is averaged over about 180 km or three edges each way, whichever is more, and nearer edges count for more. That's five edges at resolution 96, and 13 at 256. Edges zigzag and only whole ones count, so the 180 km varies from 140 to 200 with the resolution and the direction. A bend that's a few edges long can collide where the rest slides. The average stops at the ends of a border between two plates, and takes fewer edges on a very short one, so it's only rough where three plates meet. Only collisions make ranges and trenches. New floor forms wherever plates move apart, which a sliding boundary may do a little, as it does behind each jog in its line.
 - A gap that isn't a rift shows a copy of the crust beside it, for one step at a time. That's floor if there's any, unless the boundary was opening a step ago. So a few cells can show continent that no plate carries.
 - Continent starts at 1.4 times the share of land. Collisions use it up and nothing makes more, so with much land or many more than 40 steps, some of the land is dry ocean floor. That's flattened into lowlands, which never changes which cells are land.

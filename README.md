@@ -205,7 +205,16 @@ If a diversion can't be made, the whole list is refused with an `InvalidDiversio
 | `:circle` | With the whole list in place, the cell's water would come back to it. |
 
 ## Known limits
-**A narrow continent doesn't stop another.** Plates close by up to 200 km in a step, and much of a continent can pass under a narrower strip of another and come up behind it. Head on at 9 cm a year, at resolution 256, about 80% gets past a strip 60 km wide, a third past 120 km and 1% past 240 km. A coarser grid lets more past, and two ocean floors do much the same. NOTES.md has the rule.
+Unless it says otherwise, each figure is for seed 2 at resolution 96, with 12 plates, a land share of 0.3 and 40 steps.
+
+- **Asking for a little more land can drown some.** Going from 0.3 to 0.31 puts 83 land cells under the sea, and the one at 40.71, 32.25 goes from 2,243 m to -2,485 m. So settle the share before you place anything.
+- **With many plates, a low resolution is a poor preview.** With 12 plates, about nine tenths of the land at resolution 24 is also land at 96. With 100 plates that's about 82%, and with 1,000 it's about 58%.
+- **With many plates, much of the land is dry ocean floor.** Collisions use up the continents, so the sea has to fall to leave the land that you asked for. Under 1% of the land is floor with 12 plates, but 17% is with 100, and 53% with 1,000. A large share of land, or many more than 40 steps, also leaves floor dry.
+- **Flattening dry floor hides its ranges and trenches.** Dry floor is flattened into lowlands. Its ranges and trenches are still listed, but they hardly show. With a land share of 1, the median cell of floor is 414 m high in a range, 229 m in a trench and 305 m elsewhere.
+- **A map can show fewer plates than you asked for.** A plate can sink altogether, and it's still listed under its number. Seed 27 shows 11 of its 12 plates, and of 1,000 plates, 612 show.
+- **Very fine maps have stripes.** At resolution 512, the island at -6.3, 59.5 ends in a comb of parallel fingers, and the trench at 7.3, 69.8 is cut into bars. The demo shows them with `--rows 3600`.
+- **Crust can slip past a narrow strip of its own kind.** Plates close by up to 200 km in a step, and much or nearly all of a continent can pass under a strip of another that's narrower than their step, or than a cell, and come up behind it. Head on at 9 cm a year, at resolution 256, about 80% gets past a strip that's 60 km wide, a third past 120 km and 1% past 240 km. A strip that's two cells wider than the step still lets up to about 4% past. A coarser grid lets more past, and two ocean floors do much the same.
+- **Most nudges of a river are refused as uphill.** Water's level can never rise, even by 1 m, so you may not get a river to where you want it. In the rivers that drain at least 100,000 km², there are 8,845 ways to send one cell to another neighbor. Of those, 5,796 are refused as `:uphill`, and 2,487 are accepted.
 
 ## What's proved
 All of these rules share two limits.

@@ -298,7 +298,7 @@ fn percent_past(resolution: Int, kind: CrustKind, strip_km: F64, closing: F64, s
   100.0 * F64(behind.count(piece => piece.plate == 1 and piece.crust.formed < 0)) / F64(behind.size)
 }
 
-// NOTES.md and README.md give these figures.
+// README.md gives these figures.
 test "much of a continent gets past a strip of another that's narrower than a step" {
   set_time_limit(120s)
   (strip_km, percent, give_or_take) = each((60.0, 80.0, 3.0), (120.0, 35.0, 3.0), (240.0, 1.0, 0.5))
