@@ -216,52 +216,124 @@ Unless it says otherwise, each figure is for seed 2 at resolution 96, with 12 pl
 - **Crust can slip past a narrow strip of its own kind.** Plates close by up to 200 km in a step, and much or nearly all of a continent can pass under a strip of another that's narrower than their step, or than a cell, and come up behind it. Head on at 9 cm a year, at resolution 256, about 80% gets past a strip that's 60 km wide, a third past 120 km and 1% past 240 km. A strip that's two cells wider than the step still lets up to about 4% past. A coarser grid lets more past, and two ocean floors do much the same.
 - **Most nudges of a river are refused as uphill.** Water's level can never rise, even by 1 m, so you may not get a river to where you want it. In the rivers that drain at least 100,000 km², there are 8,845 ways to send one cell to another neighbor. Of those, 5,796 are refused as `:uphill`, and 2,487 are accepted.
 
-## What's proved
-All of these rules share two limits.
-- **They hold for calls that return.** Apart from the five lookups by a cell's number, it isn't proved that a call never panics.
-- **The geometry is only tested.** That's which cells are around a latitude and longitude, which cells are neighbors, and what a moving plate covers or rides over. It's also where the boundaries are, whether each is colliding, parting or sliding, and which cells a collision pushes or pulls down. The proofs take those answers as given.
+## What's proved, and what's only tested
+Each rule below is kept in one of three ways.
+- A rule that's **proved** holds for every call that returns. Apart from the five lookups by a cell's number, it isn't proved that a call never panics.
+- A rule that's **checked** is tested by the code on every call, which panics if it's broken. The proofs rest on those checks, and on many others of indexes and sums.
+- A rule that's only **tested** has been tried on random planets with resolutions up to 32, and a few fixed ones at 96. One at 256 goes through the demo, whose test checks its land count, that its highest and deepest cells have a cause, and that it has a river and a lake.
 
-The rules are:
-- **Plates.** After every step, each cell belongs to exactly one plate, and it's one of those that you asked for. The map shows that same plate.
-- **Sinking.** Where plates bring both ocean and continent to a cell, it's continent after the step. Crust that has wholly sunk, or floor that a continent has ridden over, is gone for good. A plate only loses continent where another brings continent to the same cell, and it gains nothing but new floor.
-- **New floor.** It only appears on a cell whose nearest boundary is opening. Any other gap shows a copy of crust that its plate already had. A cell's age counts from when its crust formed. That rifts do get floor is only tested.
-- **Land.** The map has exactly `settings.land_count()` land cells, which is your share of 10 × resolution² + 2, rounded to the nearest. No cell's height is 0. That a half rounds up is only tested.
-- **The sea.** The land is the ground that stood highest before the sea was let in. Of cells that tied, those with lower numbers are dry. The heights themselves, both then and on the final map, are only tested.
-- **Sampling.** A place samples as land exactly when its `height_at` is above 0, though that one of its three cells is of the right kind is checked on every call. Its sample, origin and flow, diverted or not, are those of the cell that `cell_at` gives. That the coastlines run where `height_at` is 0 is only tested, and so is which cell of the right kind is chosen.
-- **Ranges and trenches.** Each names a colliding boundary between its own plate and another. For a range, that's the plate that pushed it hardest. For a trench, it's the plate that it sinks under, and a trench is all ocean floor. Which push counts as the hardest, and which cells make a range or a trench, are only tested.
-- **Origins.** Every cell of a range or a trench has one, and no other cell does. A trench's time is 0, and a range's is that of the push that counts as the cell's hardest. The place is only tested.
-- **Rising.** A range is still rising exactly when the boundary that it names pushes one of its cells in the latest step. A trench never is.
-- **Drainage.** Every land cell but a stand-in drains to a neighbor, and no other cell does. Its level is never below its height, and never rises on the way down. The last land cell on that way is its mouth, and the mouths' catchments add up to all the land, apart from a stand-in. That water never runs in a circle, and so gets to the sea, is checked on every call. That a level is no higher than it has to be, which neighbor is chosen, and each cell's own catchment are only tested.
-- **Lakes.** A cell whose flow names a lake drains to another cell of that lake, or to its outlet. Water that has left never comes back, since that would be a circle, which every call checks for. Finding the lakes, their depths and their outlets is only tested.
-- **Rivers.** A cell is in a river exactly when `area_of` its catchment is at least the area that you gave. It's in only one, which `river_of` gives, and each of a river's cells drains to the next. Where one river ends and another goes on is only tested, and so are `area_of` and the rivers' order, catchments, `joins`, lines and lengths.
-- **Diversions.** A cell that you listed drains where you said, and every other drains where it did. Levels and lakes are unchanged. Two orders of a list that are both accepted give the same flows and mouths. The rules above for drainage, lakes and rivers hold for the new drainage too, and the same parts are only tested.
-- **Refused diversions.** A list with no fault is never refused, and a refusal names a diversion in your list, with a reason that's true of it. A list with a fault never gives you a drainage, though for a circle that rests on the check on every call. That a circle gives you the `:circle` error, and not a panic, is only tested.
-- **Cells' numbers.** `neighbors`, `origin_of`, `plate_of`, `flow_of` and `river_of` never panic. Each fails exactly when the number isn't a cell's, with an error that holds that number.
-- **Other refusals.** Settings, latitudes and rivers' areas are refused exactly when they're out of range or aren't finite, and longitudes exactly when they aren't finite. The demo never refuses its settings or its area once its planet is made.
+**All of the geometry is only tested,** and the proofs take its answers as given. That covers:
+- the grid, which cells are neighbors, and which are around a latitude and longitude
+- what a moving plate covers or rides over
+- where the boundaries are, and whether each is colliding, parting or sliding
+- which cells a collision pushes or pulls down.
 
-The compiler also checks that `generate` reads no clock, file or random numbers other than yours, and that `diverted` can't change the drainage that you started from.
+### Plates and crust
+Proved:
+- After every step, each cell belongs to exactly one plate, and it's one of those that you asked for. The map shows that same plate.
+- Where plates bring both ocean and continent to a cell, it's continent after the step.
+- Crust that has wholly sunk, or floor that a continent has ridden over, is gone for good.
+- A plate only loses continent where another brings continent to the same cell, and it gains nothing but new floor.
+- New floor only appears on a cell whose nearest boundary is opening. Any other gap shows a copy of crust that its plate already had.
+- A cell's age counts from when its crust formed.
 
-## What's checked at run time
-The proofs rest on six things that are checked as the code runs, as are many indexes and sums. A call panics if a check fails.
+Checked:
 - New floor never replaces crust that its plate still carries.
-- Two pieces that compete for a cell are from different plates.
-- The collision that a range or a trench names was really recorded.
-- One of the three cells around a place is land or sea as the place is.
-- Every lake has an outlet, and every land cell but a stand-in has a neighbor to drain to.
-- Water never runs in a circle.
+- Two pieces of crust that compete for a cell are from different plates.
 
-## What's only tested
-Everything else is tested on random planets with resolutions up to 32, and a fixed one at 96. One at 256 goes through the demo, which checks its land count, that its highest and deepest cells have a cause, and that it has a river and a lake.
-- The grid, and that sampling finds the nearest cell of the right kind, with ties going to the lower number.
-- That no floor gets past a strip of continent that's at least a cell and a half wide.
-- How much crust gets past a strip of its like.
-- How boundaries are classified, how far their direction is averaged, when each was first and last seen, and that its lines have the first plate on their left.
-- Where mountains rise, how they wear down, that 1,000 m makes a range or a trench, and that the heights show nine tenths of a range's rise.
-- That a range's origin is its cell's hardest push, that an origin is within 1,000 km and three cell spacings of its cell, and that it turns back onto the lines that its boundary had at that time.
-- That coastlines are closed, follow sea level, have the land on their left and go around just the places that sample as land.
-- That the same random numbers give the same cells, plates, boundaries, features, origins and coastlines, whether or not you watch the steps.
-- Levels, lakes, outlets, where each cell drains, catchments and rivers, against plain versions of their rules, on small terrains that are full of ties.
-- The catchments and rivers of those terrains after many diversions, and which fault is named if a list has several.
-- That drainage and rivers take at most half as long as making the planet, and so does diverting every land cell, at resolution 48 and five shares of land.
-- That four fixed planets have the terrain that they've always had, and two their lakes and rivers.
-- The plates' speeds, the cells' ages, and how much continent there is at first.
+Only tested:
+- Rifts do get new floor.
+- No floor gets past a strip of continent that's at least a cell and a half wide, and only so much crust gets past a strip of its own kind.
+- The plates have the right speeds, the cells have likely ages, and there's the right amount of continent at first.
+- A boundary's direction is averaged over the right distance, its lines have the first plate on their left, and it knows when it was first and last seen.
+
+### Land, sea and sampling
+Proved:
+- The map has exactly `settings.land_count()` land cells, which is your share of 10 × resolution² + 2, rounded to the nearest.
+- The land is the ground that stood highest before the sea was let in. Of cells that tied, those with lower numbers are dry.
+- No cell's height is 0.
+- A place samples as land exactly when its `height_at` is above 0.
+- A place's sample, origin and flow, diverted or not, are those of the cell that `cell_at` gives.
+
+Checked:
+- One of the three cells around a place is land or sea as the place is.
+
+Only tested:
+- The heights themselves are right, both before the sea is let in and on the final map.
+- Half a cell of land rounds up.
+- Coastlines are closed, run where `height_at` is 0, have the land on their left, and go around just the places that sample as land.
+- Sampling chooses the nearest cell of the right kind, and a tie goes to the lower number.
+
+### Ranges and trenches
+Proved:
+- Each names a colliding boundary between its own plate and another. For a range, that's the plate that pushed it hardest. For a trench, it's the plate that it sinks under.
+- A trench is all ocean floor.
+- Every cell of a range or a trench has an origin, and no other cell does. A trench's time is 0, and a range's is that of the push that counts as the cell's hardest.
+- A range is still rising exactly when the boundary that it names pushes one of its cells in the latest step. A trench is never rising.
+
+Checked:
+- The collision that a range or a trench names was really recorded.
+
+Only tested:
+- The push that counts as a cell's hardest really was, and its origin is that push.
+- Mountains rise in the right places, wear down at the right rate, and show nine tenths of their rise in the heights.
+- A range or a trench is made of the cells that were moved by 1,000 m.
+- An origin's place is within 1,000 km and three cell spacings of its cell, and turns back onto the lines that its boundary had at that time.
+
+### Drainage, lakes and rivers
+Proved:
+- Every land cell but a stand-in drains to a neighbor, and no other cell does.
+- A cell's level is never below its height, and never rises on the way down. The last land cell on that way is its mouth.
+- The mouths' catchments add up to all the land, apart from a stand-in.
+- A cell whose flow names a lake drains to another cell of that lake, or to its outlet.
+- A cell is in a river exactly when `area_of` its catchment is at least the area that you gave. It's in only one, which `river_of` gives, and each of a river's cells drains to the next.
+
+Checked:
+- Water never runs in a circle. That's why it gets to the sea, and never comes back to a lake that it has left.
+- Every lake has an outlet, and every land cell but a stand-in has a neighbor to drain to.
+
+Only tested, mostly against plain versions of the rules, on small terrains that are full of ties:
+- A level is no higher than it has to be, the right neighbor is chosen, and each cell's own catchment is right.
+- The right lakes are found, with the right depths and outlets.
+- The right river goes on where two meet, and `area_of` and the rivers' order, catchments, `joins`, lines and lengths are right.
+
+### Diversions
+The rules for drainage, lakes and rivers are proved, checked or tested for a diverted drainage just as they are above.
+
+Proved:
+- A cell that you listed drains where you said, and every other drains where it did. Levels and lakes are unchanged.
+- `diverted` can't change the drainage that you started from.
+- Two orders of a list that are both accepted give the same flows and mouths.
+- A list with no fault is never refused, and a refusal names a diversion in your list, with a reason that's true of it.
+- A list with a fault never gives you a drainage, though for a circle that rests on the check above.
+
+Only tested:
+- A circle gives you the `:circle` error, and not a panic.
+- The right fault is named if a list has several.
+- Catchments and rivers are still right after many diversions.
+
+### Bad input
+Proved:
+- `neighbors`, `origin_of`, `plate_of`, `flow_of` and `river_of` never panic. Each fails exactly when the number isn't a cell's, with an error that holds that number.
+- Settings, latitudes and rivers' areas are refused exactly when they're out of range or aren't finite, and longitudes exactly when they aren't finite.
+- The demo never refuses its settings or its area once its planet is made.
+
+### Seeds and speed
+Proved:
+- `generate` reads no clock, file or random numbers other than yours.
+
+Only tested:
+- The same random numbers give the same cells, plates, boundaries, features, origins and coastlines, whether or not you watch the steps.
+- Four fixed planets have the terrain that they've always had, two have their lakes and rivers, and one has the demo's maps.
+- Drainage and rivers take at most half as long as making the planet, and so does diverting every land cell. That's timed at resolution 48, with five shares of land.
+- The examples on this page print what's shown.
+
+## Working on the package
+tectonics.stet has all the public names, and says in what order to read the rest. NOTES.md has the rules that must always hold, and the finer ones that this page leaves out.
+
+A module's tests are beside it, and tests/ has those of whole planets, with a file for each subject. The scripts in test/ run built programs. To check a change, run:
+
+    stet prove --thorough
+    stet test --thorough --scripts
+
+Those leave out `slow/large-maps.sh`, which takes minutes to measure the demo's memory.
