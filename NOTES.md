@@ -15,8 +15,7 @@
 
 ## Other rules
 - Each plate keeps its axis and its speed, of 1.5 to 5 cm a year. It may be cut in pieces. A tiny plate may fall between the cells for a while, and then show again.
-- Where like meets like, the plate with the lower number keeps the cell. Of two ocean floors, the other sinks in a trench. Two continents make no trench, and both crumple.
-- Where like meets like, the loser only sinks where it's under the winner, on a cell's center, at the end of a step. What gets past comes up again, unless it loses to the crust behind too.
+- Where like meets like, the plate with the lower number keeps the cell. Of two ocean floors, the other sinks in a trench. Two continents make no trench, and both crumple. The loser only sinks where it's under the winner, on a cell's center, at the end of a step. What gets past comes up again, unless it loses to the crust behind too.
 - A boundary is sliding if the plates pass within 20 degrees of parallel to it. Its direction is averaged over about 180 km or three edges each way, whichever is more, and nearer edges count for more. That's five edges at resolution 96, and 13 at 256. Edges zigzag and only whole ones count, so the 180 km varies from 140 to 200 with the resolution and the direction. A bend that's a few edges long can collide where the rest slides. The average stops at the ends of a border between two plates, and takes fewer edges on a very short one, so it's only rough where three plates meet. Only collisions make ranges and trenches. New floor forms wherever plates move apart, which a sliding boundary may do a little, as it does behind each jog in its line.
 - A gap that isn't a rift shows a copy of the crust beside it, for one step at a time. That's floor if there's any, unless the boundary was opening a step ago. So a few cells can show continent that no plate carries.
 - Continent starts at 1.4 times the share of land, and nothing makes more. Flattening dry floor never changes which cells are land.
@@ -28,7 +27,7 @@
 - A sea cell's level is its height, and an inland sea is sea, however small. A stand-in's level is below all the others, and of cells that tie for lowest, it's the one with the lowest number. It still counts as land on the planet, but it's in no basin or river.
 - Lakes are listed by their lowest cell numbers.
 - A cell with a neighbor of lower level is a spill, and drains to the neighbor of lowest level. Any other cell outside a lake drains to the neighbor of its own level that's fewest steps from a spill, counting through cells of that level, in lakes or not. A lake's outlet is the cell beside it, of its level, that's fewest such steps from a spill, so two lakes may share one. A lake's cell drains to the neighbor that's fewest steps from the outlet, going only through the lake. Every tie goes to the lower cell number. A diversion overrides where its cell drains, but never which cell is an outlet.
-- If a list has several faults, the error names the first diversion that's wrong by itself or repeats an earlier one's cell, with the first reason that applies in README.md's table. Only then are circles looked for, and an outlet's water that returns to its lake is one. For a circle, the error names the lowest-numbered cell on it whose course the list changes.
+- If a list of diversions has several faults, the error names the first diversion that's wrong by itself or repeats an earlier one's cell, with the first reason that applies in README.md's table. Only then are circles looked for, and an outlet's water that returns to its lake is one. For a circle, the error names the lowest-numbered cell on it whose course the list changes.
 - Where rivers meet with catchments that tie, the one that arrives from the lower cell number goes on. Rivers whose own catchments tie are listed by the rising number of their last cells. A river's length is measured over the ground, along great circles, and includes its way through lakes.
 - At any share of land, drainage and rivers take at most half as long as making the planet in 40 steps.
 - The demo draws each stretch of a river bolder the more land drains through it, and none across a lake. If rivers tie for longest, or lakes for most cells, it prints the first that's listed.

@@ -220,7 +220,7 @@ Unless it says otherwise, each figure is for seed 2 at resolution 96, with 12 pl
 Each rule below is kept in one of three ways.
 - A rule that's **proved** holds for every call that returns. Apart from the five lookups by a cell's number, it isn't proved that a call never panics.
 - A rule that's **checked** is tested by the code on every call, which panics if it's broken. The proofs rest on those checks, and on many others of indexes and sums.
-- A rule that's only **tested** has been tried on random planets with resolutions up to 32, and a few fixed ones at 96. One at 256 goes through the demo, whose test checks its land count, that its highest and deepest cells have a cause, and that it has a river and a lake.
+- A rule that's only **tested** has just been tried on examples. The tests make random planets with resolutions up to 32, and a few fixed ones at 96. One at 256 goes through the demo, whose test checks its land count, that its highest and deepest cells have a cause, and that it has a river and a lake.
 
 **All of the geometry is only tested,** and the proofs take its answers as given. That covers:
 - the grid, which cells are neighbors, and which are around a latitude and longitude
@@ -243,7 +243,8 @@ Checked:
 
 Only tested:
 - Rifts do get new floor.
-- No floor gets past a strip of continent that's at least a cell and a half wide, and only so much crust gets past a strip of its own kind.
+- No floor gets past a strip of continent that's at least a cell and a half wide.
+- About 80%, a third and 1% of a continent slip past the three strips in [Known limits](#known-limits), and little gets past a wider one.
 - The plates have the right speeds, the cells have likely ages, and there's the right amount of continent at first.
 - A boundary's direction is averaged over the right distance, its lines have the first plate on their left, and it knows when it was first and last seen.
 
@@ -252,7 +253,7 @@ Proved:
 - The map has exactly `settings.land_count()` land cells, which is your share of 10 × resolution² + 2, rounded to the nearest.
 - The land is the ground that stood highest before the sea was let in. Of cells that tied, those with lower numbers are dry.
 - No cell's height is 0.
-- A place samples as land exactly when its `height_at` is above 0.
+- A place samples as land exactly when its `height_at` is above 0, given the check below.
 - A place's sample, origin and flow, diverted or not, are those of the cell that `cell_at` gives.
 
 Checked:
