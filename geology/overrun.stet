@@ -32,8 +32,8 @@ pub fn find(
   fastest = all_plates.map(plate => plate.speed()).max() else panic("there's a plate")
   reach_km = 2.0 * fastest * F64(end - start) + grid.spacing_km()
 
-  // Zones are the cells of a grid so coarse that each side is at least `reach_km` long. So crust
-  // only meets crust from its own zone or the next.
+  // Zones are the cells of a grid so coarse that each side is at least `reach_km` long, or else of
+  // the coarsest. So crust only meets crust from its own zone or the next.
   zones = Grid.new(max((least_side_km / reach_km).to_int_clamped(), 1))
   threats = threats_by_zone(zones, grid, sheets, before, reach_km)
   var found = Set<(Int, Int)>()

@@ -1,7 +1,7 @@
 import random
 import ../sphere/grid { north_pole }
 import ../tests/refusals { refusal_of }
-import ./terrains { DrawnTerrain, Terrain }
+import ./terrains { DrawnTerrain }
 
 fn course_of(water: Drainage, cell: Int) -> Int {
   water.flow_of(cell)?.drains_to else panic("expected land")

@@ -46,7 +46,9 @@ pub fn along(
 }
 
 // Returns the flow of a cell that's known to have one.
-pub fn on_land(flows: [Flow?], cell: Int) -> Flow { flows[cell] else panic("this cell is on land") }
+pub fn on_land(flows: [Flow?], cell: Int) -> Flow {
+  flows[cell] else panic("only a cell that drains is asked for its flow")
+}
 
 // With each step, the level never rises, the catchment grows and the mouth stays the same. The
 // mouth is the cell that the water leaves the land from.
